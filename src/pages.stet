@@ -1,0 +1,154 @@
+// A file of fixed-size rows that is only ever written in whole pages, in page order.
+//
+// Changes are staged in memory, and then taken out as a Patch. Writing a patch again does no harm,
+// so a caller that saves it first can finish the job after a crash.
+import crc
+import io
+
+pub const page_bytes = 4096
+const checksum_bytes = 4
+const max_run_pages = 256  // the most pages that one call reads or writes
+
+pub trait Row: Copy + Owned {
+  const row_bytes: Int  // This includes the checksum, which `write` and `read` don't see.
+  write(self, edit zeroed: [u8])
+  read(bytes: [u8]) -> Self?
+}
+
+// A file doesn't hold what was written to it.
+pub data Damaged { file: Text, problem: Text }
+
+// Changed rows, in order and already encoded, and the table's size with them.
+pub data Patch { size: Size = 0, indexes: List<Size> = [], rows: List<u8> = [] }
+
+pub type Table<R: Row> { file: io.File, pub readonly size: Size, staged: Map<Size, R> }
+
+pub fn Table.new<R: Row>(take file: io.File, size: Size) -> Table<R> {
+  Table { file, size, staged: Map() }
+}
+
+fn rows_per_page<R: Row>() -> Int { page_bytes / R.row_bytes }
+
+fn page_of<R: Row>(index: Int) -> Int { index / rows_per_page<R>() }
+
+// No row crosses the end of a page.
+fn offset_of<R: Row>(index: Int) -> Int {
+  page_of<R>(index) * page_bytes + index % rows_per_page<R>() * R.row_bytes
+}
+
+// The length of a file that has room for this many rows.
+pub fn file_bytes<R: Row>(rows: Size) -> Int { rows.ceil_div(rows_per_page<R>()) * page_bytes }
+
+// The index is included, so that a row that's in the wrong place doesn't pass.
+fn checksum(index: Size, contents: [u8]) -> u32 { crc.crc32c(u32.wrap(index), contents) }
+
+fn encode<R: Row>(row: R, index: Size, edit zeroed: [u8]) {
+  end = R.row_bytes - checksum_bytes
+  row.write(edit zeroed[..end])
+  zeroed.store_le32(end, checksum(index, zeroed[..end]))
+}
+
+fn Table.damaged(self, index: Size, problem: Str) -> Damaged {
+  Damaged { file: @file.name, problem: "row {index} {problem}" }
+}
+
+fn Table.decode(self, index: Size, bytes: [u8]) -> R {
+  end = R.row_bytes - checksum_bytes
+  if bytes.load_le32(end) != checksum(index, bytes[..end]) {
+    fail @damaged(index, "doesn't match its checksum")
+  }
+
+  R.read(bytes[..end]) else fail @damaged(index, "isn't valid")
+}
+
+// Returns a row, with any change that's staged.
+pub fn Table.get(self, index: Size) -> R {
+  require index < @size
+
+  if @staged.get(index) is some(row) { return row }
+  bytes = @file.read_exact(offset_of<R>(index), R.row_bytes) else fail @damaged(index, "is missing")
+  @decode(index, bytes)
+}
+
+// Stages a row's replacement. This doesn't read the old row.
+pub fn Table.set(edit self, index: Size, take row: R) {
+  require index < @size
+
+  @staged[index] = row
+}
+
+// Stages a new last row, and returns its index.
+pub fn Table.push(edit self, take row: R) -> Size {
+  @staged[@size] = row
+  @size += 1
+  @size - 1
+}
+
+pub fn Table.staged_rows(self) -> Size { @staged.size }
+
+// Takes out the staged rows. The table mustn't be read until the patch has been written.
+pub fn Table.take_patch(edit self) -> Patch {
+  var indexes = @staged.keys(), rows = List.filled(@staged.size * R.row_bytes, u8(0))
+  indexes.sort_by_int(index => index)
+  for at, index in indexes {
+    encode(@staged[index], index, edit rows[at * R.row_bytes..(at + 1) * R.row_bytes])
+  }
+
+  @staged.clear()
+  Patch { size: @size, indexes, rows }
+}
+
+// Returns the end of the run that begins at `from`: the rows whose pages can go in one write.
+fn run_end<R: Row>(indexes: [Size], from: Size) -> Size {
+  first_page = page_of<R>(indexes[from])
+  for at in from + 1..indexes.size {
+    page = page_of<R>(indexes[at])
+    if page > page_of<R>(indexes[at - 1]) + 1 or page >= first_page + max_run_pages { return at }
+  }
+
+  indexes.size
+}
+
+// Writes each page that the patch changes, once and in order, and makes them durable.
+pub fn Table.write(self, patch: Patch) {
+  claim if succeeds and not patch.indexes.is_empty() { io.File.sync returned _ }
+
+  if patch.indexes.is_empty() { return }
+
+  var buffer = List.filled(max_run_pages * page_bytes, u8(0)), from = 0
+  while from < patch.indexes.size {
+    to = run_end<R>(patch.indexes, from)
+    start = page_of<R>(patch.indexes[from]) * page_bytes
+    edit run = buffer[..(page_of<R>(patch.indexes[to - 1]) + 1) * page_bytes - start]
+    found = @file.read_at(start, edit run)
+    run[found..].fill(0)  // These pages are new.
+    for at in from..to {
+      offset = offset_of<R>(patch.indexes[at]) - start
+      run[offset..offset + R.row_bytes].copy_from(patch.rows[at * R.row_bytes..][..R.row_bytes])
+    }
+
+    @file.write_at(start, run)
+    from = to
+  }
+
+  @file.sync()
+}
+
+// Visits every row in order, reading a run of pages at a time.
+pub fn Table.each_row<R, E>(self, visit: fn(R) fails E) {
+  require @staged.is_empty()
+
+  var buffer = List.filled(max_run_pages * page_bytes, u8(0)), first = 0
+  while first < @size {
+    end = min(first + max_run_pages * rows_per_page<R>(), @size)
+    start = offset_of<R>(first)
+    found = @file.read_at(start, edit buffer)
+    for index in first..end {
+      offset = offset_of<R>(index) - start
+      if offset + R.row_bytes > found { fail @damaged(index, "is missing") }
+      visit(@decode(index, buffer[offset..offset + R.row_bytes]))
+    }
+
+    first = end
+  }
+}
