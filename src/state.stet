@@ -1,0 +1,62 @@
+// The state file, which is also the journal. It's always replaced whole, so saving it is the one
+// moment at which a batch takes effect.
+import bytes { Bytes }
+import crc
+import io
+import ./pages { Damaged, Patch }
+import ./pairing
+
+// All that the engine knows, apart from what's in its tables.
+pub data Ledger {
+  seed: Int,
+  counts: pairing.Counts,
+  arrivals: Size = 0,  // Trials 1 to `arrivals` have been considered, and no others.
+}
+
+// While `is_pending`, the patches have rows that may not have reached the tables' files.
+pub data State { ledger: Ledger, slots: Patch = Patch {}, is_pending: Bool = true }
+
+State is Bytes { is_saved = true }
+
+// Returns the state as it is once its patches have been written.
+pub fn State.settled(self) -> State {
+  State { ledger: @ledger, slots: Patch { size: @slots.size }, is_pending: false }
+}
+
+fn encode(state: State) -> List<u8> {
+  var encoded = bytes.encode(state)
+  encoded.put_le32(crc.crc32c(0, encoded))
+  encoded
+}
+
+fn decode(encoded: [u8]) -> State? {
+  end = encoded.size - 4
+  if (try encoded.le32(end)) != crc.crc32c(0, encoded[..end]) { return none }
+  bytes.try_decode<State>(encoded[..end])
+}
+
+// The state is durable when this returns.
+pub fn save(folder: Path, state: State) {
+  claim if succeeds { io.save(durable: true) returned _ }
+
+  io.save("{folder}/state", encode(state))
+}
+
+// Returns none if the folder has no state file.
+pub fn load(folder: Path) -> State? {
+  path: Path = "{folder}/state"
+  encoded = io.read(path) catch io.Error { reason: :missing, .. } { return none }
+  decode(encoded) else fail Damaged { file: path.display(), problem: "it can't be decoded" }
+}
+
+test "a state reads back as it was saved" (state: State) { expect decode(encode(state)) == state }
+
+test "a state with a changed byte or a missing end is refused" {
+  encoded = encode(State { ledger: Ledger { seed: 7, counts: pairing.Counts.new(5) } })
+  for at in 0..encoded.size {
+    var changed = copy encoded
+    changed[at] ^= 1
+    expect decode(changed) is none
+    expect decode(encoded[..at]) is none
+  }
+}
