@@ -9,8 +9,7 @@ pub type Files { folder: Path, pub slots: Table<Slot> }
 // Makes the tables' files. They aren't a sample until a first commit has saved its state.
 pub fn Files.create(folder: Path, capacity: Size) -> Files {
   sample = io.open_to_write("{folder}/sample.pages")
-  sample.resize(pages.file_bytes<Slot>(capacity))
-  sample.sync()
+  pages.reserve<Slot>(sample, capacity)
   Files { folder, slots: Table.new<Slot>(sample, 0) }
 }
 

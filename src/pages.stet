@@ -4,6 +4,7 @@
 // so a caller that saves it first can finish the job after a crash.
 import crc
 import io
+import system
 
 pub const page_bytes = 4096
 const checksum_bytes = 4
@@ -36,8 +37,24 @@ fn offset_of<R: Row>(index: Int) -> Int {
   page_of<R>(index) * page_bytes + index % rows_per_page<R>() * R.row_bytes
 }
 
-// The length of a file that has room for this many rows.
-pub fn file_bytes<R: Row>(rows: Size) -> Int { rows.ceil_div(rows_per_page<R>()) * page_bytes }
+fn pages_for<R: Row>(rows: Size) -> Int { rows.ceil_div(rows_per_page<R>()) }
+
+// Empties the file, and gives it room for this many rows. The zeros are really written, since a
+// block whose first sync fails can stay lost even when it's written again.
+pub fn reserve<R: Row>(file: io.File, rows: Size) {
+  file.resize(0)
+  count = pages_for<R>(rows)
+  if Disk.free_space(file.handle) is :ok(free) and free / page_bytes < count {
+    fail file.error(:full)
+  }
+
+  zeros = List.filled(min(count, max_run_pages) * page_bytes, u8(0))
+  for page in 0..count by max_run_pages {
+    file.write_at(page * page_bytes, zeros[..min(count - page, max_run_pages) * page_bytes])
+  }
+
+  file.sync()
+}
 
 // The index is included, so that a row that's in the wrong place doesn't pass.
 fn checksum(index: Size, contents: [u8]) -> u32 { crc.crc32c(u32.wrap(index), contents) }

@@ -54,7 +54,7 @@ test "a table agrees with a plain list" (steps: List<Step>) {
 
   rows.flush()
   expect values_of(rows) == model
-  expect Fs.files["rows"].size == file_bytes<Wide>(model.size)
+  expect Fs.files["rows"].size == model.size.ceil_div(3) * 4096
 }
 
 // The first page and the number of pages of each write, from the given one on.
