@@ -19,13 +19,33 @@ pub trait Row: Copy + Owned {
 // A file doesn't hold what was written to it.
 pub data Damaged { file: Text, problem: Text }
 
-// Changed rows, in order and already encoded, and the table's size with them.
-pub data Patch { size: Size = 0, indexes: List<Size> = [], rows: List<u8> = [] }
+// Changed rows, in order and already encoded, and the table's size without them and with them.
+pub data Patch { old_size: Size = 0, size: Size = 0, indexes: List<Size> = [], rows: List<u8> = [] }
 
-pub type Table<R: Row> { file: io.File, pub readonly size: Size, staged: Map<Size, R> }
+pub fn Patch.settled(self) -> Patch { Patch { old_size: @size, size: @size } }
+
+// The index of another row, if there is one.
+pub data Link { row: Size? = none }
+
+// A link takes 8 bytes.
+pub fn Link.write(self, edit bytes: [u8], at: Size) {
+  bytes.store_le64(at, if @row is some(row) { u64(row + 1) } else { 0 })
+}
+
+pub fn Link.read(bytes: [u8], at: Size) -> Link? {
+  stored = bytes.load_le64(at)
+  if stored == 0 { Link {} } else { Link { row: try Size.of(stored - 1) } }
+}
+
+pub type Table<R: Row> {
+  file: io.File,
+  pub readonly size: Size,
+  staged: Map<Size, R>,
+  old_size: Size,  // the size without the staged rows
+}
 
 pub fn Table.new<R: Row>(take file: io.File, size: Size) -> Table<R> {
-  Table { file, size, staged: Map() }
+  Table { file, size, staged: Map(), old_size: size }
 }
 
 fn rows_per_page<R: Row>() -> Int { page_bytes / R.row_bytes }
@@ -78,10 +98,9 @@ fn Table.decode(self, index: Size, bytes: [u8]) -> R {
   R.read(bytes[..end]) else fail @damaged(index, "isn't valid")
 }
 
-// Returns a row, with any change that's staged.
+// Returns a row, with any change that's staged. The index may come from a link in a file.
 pub fn Table.get(self, index: Size) -> R {
-  require index < @size
-
+  if index >= @size { fail @damaged(index, "is past the end") }
   if @staged.get(index) is some(row) { return row }
   bytes = @file.read_exact(offset_of<R>(index), R.row_bytes) else fail @damaged(index, "is missing")
   @decode(index, bytes)
@@ -112,7 +131,14 @@ pub fn Table.take_patch(edit self) -> Patch {
   }
 
   @staged.clear()
-  Patch { size: @size, indexes, rows }
+  Patch { old_size: replace(edit @old_size, @size), size: @size, indexes, rows }
+}
+
+// Cuts off the pages that an earlier try at this patch added to a file that grows. If their sync
+// failed, writing them again wouldn't be enough to save them.
+pub fn Table.drop_new_pages(self, patch: Patch) {
+  old_bytes = pages_for<R>(patch.old_size) * page_bytes
+  if @file.size() > old_bytes { @file.resize(old_bytes) }
 }
 
 // Returns the end of the run that begins at `from`: the rows whose pages can go in one write.

@@ -14,13 +14,23 @@ pub data Ledger {
 }
 
 // While `is_pending`, the patches have rows that may not have reached the tables' files.
-pub data State { ledger: Ledger, slots: Patch = Patch {}, is_pending: Bool = true }
+pub data State {
+  ledger: Ledger,
+  slots: Patch = Patch {},
+  participants: Patch = Patch {},
+  is_pending: Bool = true,
+}
 
 State is Bytes { is_saved = true }
 
 // Returns the state as it is once its patches have been written.
 pub fn State.settled(self) -> State {
-  State { ledger: @ledger, slots: Patch { size: @slots.size }, is_pending: false }
+  State {
+    ledger: @ledger,
+    slots: @slots.settled(),
+    participants: @participants.settled(),
+    is_pending: false,
+  }
 }
 
 fn encode(state: State) -> List<u8> {

@@ -32,18 +32,17 @@ pub fn create(folder: Path, capacity: Capacity, seed: Int) {
       fail Refusal.other_sample(saved.ledger.counts.capacity, saved.ledger.seed)
     }
 
-    _ = Files.open(folder, saved)
+    _ = files.open(folder, saved)
     return
   }
 
-  var files = Files.create(folder, capacity)
-  files.commit(Ledger { seed, counts: pairing.Counts.new(capacity) })
+  files.create(folder, Ledger { seed, counts: pairing.Counts.new(capacity) })
 }
 
 pub fn open(folder: Path) -> Store {
   lock = io.lock("{folder}/") catch io.Error { reason: :missing, .. } { fail Refusal.no_sample }
   saved = state.load(folder) else fail Refusal.no_sample
-  Store { ledger: saved.ledger, files: Files.open(folder, saved), lock }
+  Store { ledger: saved.ledger, files: files.open(folder, saved), lock }
 }
 
 // Applies the events in order, and returns once they're all durable. Those that were applied before
@@ -73,6 +72,7 @@ fn Store.offer(edit self, take trial: Trial) {
   }
 
   @ledger.arrivals = trial.number
+  @files.participants.edit_entry(trial.participant, (edit entry) => entry.trials += 1)
   @consider(trial)
 }
 
