@@ -85,7 +85,7 @@ fn encode<R: Row>(row: R, index: Size, edit zeroed: [u8]) {
   zeroed.store_le32(end, checksum(index, zeroed[..end]))
 }
 
-fn Table.damaged(self, index: Size, problem: Str) -> Damaged {
+pub fn Table.damaged(self, index: Size, problem: Str) -> Damaged {
   Damaged { file: @file.name, problem: "row {index} {problem}" }
 }
 

@@ -14,11 +14,9 @@ fn expect_counts(ids: [ParticipantId], batch: Int) {
   var participants = Participants.new(Table.new<Node>(io.open_to_write("nodes"), 0))
   var model = Map<Int, Int>()
   for at, id in ids + ids {
-    participants.edit_entry(id, (edit entry) => {
-      expect entry.trials == (model.get(id) else 0)
-      entry.trials += 1
-    })
-
+    entry = participants.get(id)
+    expect entry.trials == (model.get(id) else 0)
+    participants.set(id, Entry { trials: entry.trials + 1 })
     model.increment(id)
     if at % batch == 0 {
       patch = participants.take_patch()

@@ -1,5 +1,5 @@
 // Trials, and how the sample file holds them.
-import ./pages
+import ./pages { Link }
 
 pub const max_data_bytes = 106  // what's left of a slot
 
@@ -11,26 +11,36 @@ pub type TrialData = Text where it.size <= max_data_bytes
 // The engine doesn't look inside `data`.
 pub data Trial { number: TrialNumber, participant: ParticipantId, data: TrialData }
 
-pub type Slot = trial(Trial)
+// The holes that withdrawals have left are linked into a stack.
+pub type Slot = trial(Trial) | hole(next: Link)
 
 const trial_tag = 1
+const hole_tag = 2
 const data_at = 18
 
-// A slot is a tag byte, and then the data's size (1 byte), the trial's number (8), its participant
-// (8) and its data.
+// A slot begins with a tag byte. A trial then has its data's size (1 byte), its number (8), its
+// participant (8) and its data. A hole has only its link.
 pub Slot is pages.Row {
   row_bytes = 128
 
   fn write(self, edit zeroed: [u8]) {
-    :trial(trial) = self
-    zeroed[0] = trial_tag
-    zeroed[1] = u8(trial.data.size)
-    zeroed.store_le64(2, u64(trial.number))
-    zeroed.store_le64(10, u64(trial.participant))
-    zeroed[data_at..data_at + trial.data.size].copy_from(trial.data)
+    match self {
+      :trial(trial) => {
+        zeroed[0] = trial_tag
+        zeroed[1] = u8(trial.data.size)
+        zeroed.store_le64(2, u64(trial.number))
+        zeroed.store_le64(10, u64(trial.participant))
+        zeroed[data_at..data_at + trial.data.size].copy_from(trial.data)
+      }
+      :hole(next) => {
+        zeroed[0] = hole_tag
+        next.write(edit zeroed, 1)
+      }
+    }
   }
 
   fn read(bytes: [u8]) -> Slot? {
+    if bytes[0] == hole_tag { return :hole(try Link.read(bytes, 1)) }
     if bytes[0] != trial_tag { return none }
     text = try (try bytes.slice(data_at, data_at + Int(bytes[1]))).utf8()
     :trial(Trial {

@@ -3,14 +3,21 @@
 import bytes { Bytes }
 import crc
 import io
-import ./pages { Damaged, Patch }
+import ./pages { Damaged, Link, Patch }
 import ./pairing
+import ./slots { ParticipantId }
 
 // All that the engine knows, apart from what's in its tables.
 pub data Ledger {
   seed: Int,
   counts: pairing.Counts,
-  arrivals: Size = 0,  // Trials 1 to `arrivals` have been considered, and no others.
+  arrivals: Size = 0,     // Trials 1 to `arrivals` have been considered, and no others.
+  refused: Size = 0,      // Those of them that arrived after their participant had withdrawn.
+  withdrawals: Size = 0,  // The participants who have withdrawn.
+  first_hole: Link = Link {},
+
+  // A withdrawal can be too large for one batch. No other event is applied until it's finished.
+  leaving: ParticipantId? = none,
 }
 
 // While `is_pending`, the patches have rows that may not have reached the tables' files.
@@ -18,6 +25,7 @@ pub data State {
   ledger: Ledger,
   slots: Patch = Patch {},
   participants: Patch = Patch {},
+  placements: Patch = Patch {},
   is_pending: Bool = true,
 }
 
@@ -29,6 +37,7 @@ pub fn State.settled(self) -> State {
     ledger: @ledger,
     slots: @slots.settled(),
     participants: @participants.settled(),
+    placements: @placements.settled(),
     is_pending: false,
   }
 }

@@ -5,11 +5,14 @@
 import io
 import random
 import ./files { Files }
+import ./pages { Link }
 import ./pairing { Capacity }
-import ./slots { Trial, TrialNumber }
+import ./participants { Entry }
+import ./placements { Placement }
+import ./slots { ParticipantId, Trial, TrialNumber }
 import ./state { Ledger }
 
-pub type Event = trial(Trial)
+pub type Event = trial(Trial) | withdrawal(ParticipantId)
 
 // A batch is written once it has this many changed rows.
 pub type BatchRows = Int where it >= 1
@@ -39,10 +42,17 @@ pub fn create(folder: Path, capacity: Capacity, seed: Int) {
   files.create(folder, Ledger { seed, counts: pairing.Counts.new(capacity) })
 }
 
+// Waits for the folder, and finishes any commit or withdrawal that was cut short.
 pub fn open(folder: Path) -> Store {
   lock = io.lock("{folder}/") catch io.Error { reason: :missing, .. } { fail Refusal.no_sample }
   saved = state.load(folder) else fail Refusal.no_sample
-  Store { ledger: saved.ledger, files: files.open(folder, saved), lock }
+  var store = Store { ledger: saved.ledger, files: files.open(folder, saved), lock }
+  if store.ledger.leaving is not none {
+    store.finish_withdrawal(default_batch_rows)
+    store.commit()
+  }
+
+  store
 }
 
 // Applies the events in order, and returns once they're all durable. Those that were applied before
@@ -53,9 +63,10 @@ pub fn Store.apply(take self, batch_rows: BatchRows, next_event: fn() -> Event?)
   var store = take self
   before = copy store.ledger
   while next_event() is some(event) {
-    if store.files.staged_rows() >= batch_rows { store.commit() }
+    store.commit_if_full(batch_rows)
     match take event {
       :trial(trial) => store.offer(trial)
+      :withdrawal(participant) => store.withdraw(participant, batch_rows)
     }
   }
 
@@ -63,7 +74,16 @@ pub fn Store.apply(take self, batch_rows: BatchRows, next_event: fn() -> Event?)
   store.ledger
 }
 
+// Visits the sample's trials in the order of their slots.
+pub fn Store.each_trial<E>(self, visit: fn(Trial) fails E) {
+  @files.slots.each_row(slot => if slot is :trial(trial) { visit(trial) })
+}
+
 fn Store.commit(edit self) { @files.commit(@ledger) }
+
+fn Store.commit_if_full(edit self, batch_rows: BatchRows) {
+  if @files.rows_in_memory() >= batch_rows { @commit() }
+}
 
 fn Store.offer(edit self, take trial: Trial) {
   if trial.number <= @ledger.arrivals { return }
@@ -72,8 +92,20 @@ fn Store.offer(edit self, take trial: Trial) {
   }
 
   @ledger.arrivals = trial.number
-  @files.participants.edit_entry(trial.participant, (edit entry) => entry.trials += 1)
-  @consider(trial)
+  participant = trial.participant
+  var entry = @files.participants.get(participant)
+  if entry.has_withdrawn {
+    @ledger.refused += 1
+    return
+  }
+
+  entry.trials += 1
+  if @consider(trial) is some(slot) {
+    placement = Placement { slot, previous: entry.last_placement }
+    entry.last_placement = Link { row: @files.placements.push(placement) }
+  }
+
+  @files.participants.set(participant, entry)
 }
 
 // Each trial has a generator of its own, so there's no generator's state to save.
@@ -82,18 +114,60 @@ fn draw(seed: Int, number: TrialNumber, draws: Int) -> Int {
   rng.below(draws)
 }
 
-fn Store.consider(edit self, take trial: Trial) {
-  match @ledger.counts.arrive(draw(@ledger.seed, trial.number, @ledger.counts.draws())) {
-    :skip => {}
-    :append(_) => _ = @files.slots.push(:trial(trial))
-    :replace(slot) => @files.slots.set(slot, :trial(trial))
-    :fill_hole => panic("nothing makes holes")
+// Returns the slot that the trial was put in, if it was sampled.
+fn Store.consider(edit self, take trial: Trial) -> Size? {
+  slot = match @ledger.counts.arrive(draw(@ledger.seed, trial.number, @ledger.counts.draws())) {
+    :skip => return none
+    :append(_) => return @files.slots.push(:trial(trial))
+    :replace(evicted) => evicted
+    :fill_hole => @pop_hole()
   }
+
+  @files.slots.set(slot, :trial(trial))
+  slot
 }
 
-// Visits the sample's trials in the order of their slots.
-pub fn Store.each_trial<E>(self, visit: fn(Trial) fails E) {
-  @files.slots.each_row(slot => match slot {
-    :trial(trial) => visit(trial)
-  })
+fn Store.pop_hole(edit self) -> Size {
+  slot = @ledger.first_hole.row else panic("every hole that's counted is linked")
+  :hole(next) = @files.slots.get(slot) else fail @files.slots.damaged(slot, "should be a hole")
+  @ledger.first_hole = next
+  slot
+}
+
+// Overwrites a sampled trial, so that nothing of it is left.
+fn Store.push_hole(edit self, slot: Size) {
+  @files.slots.set(slot, :hole(@ledger.first_hole))
+  @ledger.first_hole = Link { row: slot }
+  @ledger.counts.remove_sampled()
+}
+
+fn Store.withdraw(edit self, participant: ParticipantId, batch_rows: BatchRows) {
+  entry = @files.participants.get(participant)
+  if entry.has_withdrawn { return }
+
+  @files.participants.set(participant, Entry { ..entry, has_withdrawn: true })
+  @ledger.withdrawals += 1
+  @ledger.leaving = participant
+  @finish_withdrawal(batch_rows)
+}
+
+// Takes out the leaving participant's sampled trials one by one, and then all of their others.
+fn Store.finish_withdrawal(edit self, batch_rows: BatchRows) {
+  participant = @ledger.leaving else return
+  var entry = @files.participants.get(participant)
+  while entry.last_placement.row is some(row) {
+    placement = @files.placements.get(row)
+    if @files.slots.get(placement.slot) is :trial(trial) and trial.participant == participant {
+      @push_hole(placement.slot)
+      entry.trials -= 1
+    }
+
+    entry.last_placement = placement.previous
+    @files.participants.set(participant, entry)
+    @commit_if_full(batch_rows)
+  }
+
+  @ledger.counts.remove_unsampled(entry.trials)
+  @files.participants.set(participant, Entry { ..entry, trials: 0 })
+  @ledger.leaving = none
 }

@@ -22,21 +22,61 @@ fn sample(folder: Path) -> List<Trial> {
   trials
 }
 
-// Reservoir sampling in memory, as it's published. It shares only the generator with the engine.
+// Random pairing in memory, as it's published. It shares only the generator with the engine, and
+// the choice of a hole: the latest withdrawal's first, and of those the oldest trial's.
 fn model_sample(capacity: Int, seed: Int, events: [Event]) -> List<Trial> {
-  var slots = List<Trial>()
-  for seen, event in events {
-    :trial(arrival) = event
-    var rng = random.stream(seed, arrival.number)
-    if slots.size < capacity {
-      slots.push(arrival)
-    } else {
-      slot = rng.below(seen + 1)
-      if slot < capacity { slots[slot] = arrival }
+  var population = List<Trial>(), slots = List<Trial?>(), withdrawn = Set<Int>()
+  var holes = List<Int>(), good_deletions = 0
+  for event in events {
+    match event {
+      :withdrawal(participant) => {
+        withdrawn.add(participant)
+        for leaver in population.filter(each => each.participant == participant).reversed() {
+          if slots.find(leaver) is some(slot) {
+            slots[slot] = none
+            holes.push(slot)
+          } else {
+            good_deletions += 1
+          }
+        }
+
+        population.retain(each => each.participant != participant)
+      }
+      :trial(arrival) => if not withdrawn.has(arrival.participant) {
+        population.push(arrival)
+        var rng = random.stream(seed, arrival.number)
+        if holes.size + good_deletions > 0 {
+          if rng.below(holes.size + good_deletions) < holes.size {
+            slots[holes.pop() else panic("there's a hole")] = arrival
+          } else {
+            good_deletions -= 1
+          }
+        } else if slots.size < capacity {
+          slots.push(arrival)
+        } else {
+          slot = rng.below(population.size)
+          if slot < capacity { slots[slot] = arrival }
+        }
+      }
     }
   }
 
-  slots
+  slots.filter_map(slot => slot)
+}
+
+// A history in which a few participants overlap. Some withdraw twice, or before their first trial.
+fn history(seed: Int, length: Int) -> List<Event> {
+  var rng = random.new(seed), events = List<Event>(), number = 0
+  for at in 0..length {
+    if rng.below(10) == 0 {
+      events.push(:withdrawal(rng.below(at / 8 + 4)))
+    } else {
+      number += 1
+      events.push(trial(number, at / 8 + rng.below(4)))
+    }
+  }
+
+  events
 }
 
 type Small = Int where 1 <= it <= 40
@@ -45,19 +85,35 @@ test "the sample is the model's, whatever the batch" (
   capacity: Small,
   batch_rows: Small,
   seed: Int,
-  count: u8,
+  length: u8,
 ) {
-  events = List.filled_by(count, at => trial(at + 1, at % 5))
+  events = history(~seed, length)
   create("s", capacity, seed)
-  expect apply("s", events, batch_rows).arrivals == count
-  expect sample("s") == model_sample(capacity, seed, events)
+  ledger = apply("s", events, batch_rows)
+  expect ledger.arrivals == events.count(event => event is :trial(_))
+
+  sampled = sample("s")
+  expect sampled == model_sample(capacity, seed, events)
+  expect sampled.size == ledger.counts.sampled <= capacity
+  expect sampled.all(each => not events.has(:withdrawal(each.participant)))
 }
 
-test "a trial that's sent again isn't considered again" {
-  events = List.filled_by(30, at => trial(at + 1, at % 5))
+test "a withdrawal is final, and later arrivals make up for it" {
+  create("s", 3, 1)
+  _ = apply("s", [trial(1, 7), trial(2, 8), trial(3, 7), :withdrawal(7), :withdrawal(9)])
+  expect sample("s").map(each => each.number) == [2]
+
+  ledger = apply("s", [trial(4, 7), trial(5, 9), trial(6, 8), :withdrawal(7), trial(7, 1)])
+  expect sample("s").map(each => each.number) == [6, 2, 7]
+  expect (ledger.arrivals, ledger.refused, ledger.withdrawals) == (7, 2, 2)
+}
+
+test "events that are sent again change nothing" {
+  events = history(5, 60)
+  create("once", 4, 1)
   create("s", 4, 1)
-  _ = apply("s", events[..20])
-  expect apply("s", events[10..] + events).counts.population() == 30
+  _ = apply("s", events[..40])
+  expect apply("s", events[10..] + events) == apply("once", events)
   expect sample("s") == model_sample(4, 1, events)
 }
 
