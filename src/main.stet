@@ -6,15 +6,17 @@ import system
 import ./made_up
 import ./pages
 import ./pairing
+import ./slots { ParticipantId }
 import ./state { Ledger }
 import ./store
 
 // Keeps a fair random sample of an experiment platform's trials in a folder.
 type Command =
-  | init(dir: cli.File, Init)      // make an empty sample
-  | feed(dir: cli.File, Feed)      // feed it made-up trials, from where the last feed stopped
+  | init(dir: cli.File, Init)  // make an empty sample
+  | feed(dir: cli.File, Feed)  // feed it made-up trials, from where the last feed stopped
+  | withdraw(dir: cli.File, participant: ParticipantId)  // remove a participant's trials for good
   | export(dir: cli.File, Export)  // print the sample as CSV
-  | status(dir: cli.File)          // print its counts
+  | status(dir: cli.File)  // print its counts
 
 data Init {
   size: pairing.Capacity,  // the most trials that the sample holds
@@ -22,8 +24,9 @@ data Init {
 }
 
 data Feed {
-  until: Size,                                        // stop after the trial with this number
-  active: made_up.Positive = 20,                      // how many participants take part at a time
+  until: Size,  // stop after the trial with this number
+  active: made_up.Positive = 20,  // how many participants take part at a time
+  withdraw_every: made_up.Positive?,  // have someone withdraw before every Nth trial
   batch: store.BatchRows = store.default_batch_rows,  // stage this many rows between writes
 }
 
@@ -40,9 +43,20 @@ data OutputInsideSample {}
 
 fn feed(folder: Path, options: Feed) -> Ledger {
   sample = store.open(folder)
-  plan = made_up.Plan { seed: sample.ledger.seed, until: options.until, active: options.active }
+  plan = made_up.Plan {
+    seed: sample.ledger.seed,
+    until: options.until,
+    active: options.active,
+    withdraw_every: options.withdraw_every,
+  }
+
   var events = made_up.Feed.new(plan, sample.ledger.arrivals)
   sample.apply(options.batch, () => events.next())
+}
+
+fn withdraw(folder: Path, participant: ParticipantId) -> Ledger {
+  var event: store.Event? = :withdrawal(participant)
+  store.open(folder).apply(store.default_batch_rows, () => event.take())
 }
 
 fn export(folder: Path, out: Path?) {
@@ -64,13 +78,18 @@ fn print_status(ledger: Ledger) {
   Console.print("size {ledger.counts.capacity}")
   Console.print("seed {ledger.seed}")
   Console.print("arrivals {ledger.arrivals}")
+  Console.print("refused {ledger.refused}")
+  Console.print("withdrawals {ledger.withdrawals}")
+  Console.print("population {ledger.counts.population()}")
   Console.print("sampled {ledger.counts.sampled}")
+  Console.print("unpaired {ledger.counts.unpaired()}")
 }
 
 fn run(command: Command) {
   match command {
     :init(dir, options) => store.create(dir.path(), options.size, options.seed)
     :feed(dir, options) => print_status(feed(dir.path(), options))
+    :withdraw(dir, participant) => print_status(withdraw(dir.path(), participant))
     :export(dir, options) => export(dir.path(), options.out?.path())
     :status(dir) => print_status(store.open(dir.path()).ledger)
   }

@@ -58,17 +58,31 @@ test "whatever fails, a batch takes effect whole or not at all" {
   })
 }
 
-table Concurrent | arguments: Str {
-  init           | "init s --size 3"
-  feed           | "feed s --until 14 --batch 3"
-  export         | "export s"
+test "whatever fails, a participant withdraws wholly or not at all" {
+  with_tool(() => {
+    _ = output_of("init s --size 40")
+    _ = output_of("feed s --until 60 --active 2")
+    check_all_or_nothing("withdraw s 2", reads: ["status s", "export s"])
+  })
+}
+
+// The first of each pair is paused at each of its file operations while the second runs.
+table Race       | first: Str         | second: Str {
+  two_feeds      | "feed s --until 5" | "feed s --until 7"
+  late_trials    | "feed s --until 5" | "withdraw s 1"
+  export_first   | "export s"         | "withdraw s 1"
+  withdraw_first | "withdraw s 1"     | "export s"
 }
 
 test "two commands at once act as if one ran after the other" {
+  race = each(Race.all)
   with_tool(() => {
     _ = output_of("init s --size 3")
-    _ = output_of("feed s --until 2")
-    first = each(Concurrent.all).arguments
-    check_concurrent(first, each(Concurrent.all).arguments, reads: ["status s", "export s"])
+    _ = output_of("feed s --until 2 --active 1")
+    check_concurrent(race.first, race.second, reads: ["status s", "export s"])
   })
+}
+
+test "of two inits at once, one is refused" {
+  with_tool(() => check_concurrent("init s --size 3", "init s --size 4", reads: ["status s"]))
 }

@@ -5,7 +5,7 @@
 // so this module knows nothing of files or of where random numbers come from.
 import bytes { Bytes }
 
-pub type Capacity = Size where it >= 1
+pub type Capacity = Int where 1 <= it <= 1 << 56
 
 // - `sampled`, `unsampled`: the remaining trials that are in the sample, and those that aren't.
 // - `holes`, `gaps`: the trials that have left the sample, and those that have left from outside
