@@ -1,6 +1,7 @@
 // These tests run the real main on a simulated machine.
 import server/scenarios {
-  CommandResult, check_all_or_nothing, check_concurrent, read_file, run_command, write_file,
+  CommandResult, check_all_or_nothing, check_concurrent, power_loss, read_file, run_command,
+  write_file,
 }
 
 with scenarios
@@ -63,6 +64,24 @@ test "whatever fails, a participant withdraws wholly or not at all" {
     _ = output_of("init s --size 40")
     _ = output_of("feed s --until 60 --active 2")
     check_all_or_nothing("withdraw s 2", reads: ["status s", "export s"])
+  })
+}
+
+const long_feed = "--until 70 --active 3 --withdraw-every 20"
+
+test "whatever fails, running a feed again gives the sample of one that wasn't interrupted" {
+  with_tool(() => {
+    _ = output_of("init calm --size 40")
+    _ = output_of("init s --size 40")
+    status = output_of("feed calm {long_feed}")
+
+    // The second run may be hit too, while it recovers from the first.
+    simulate(() => for _ in 0..2 { _ = run_command("feed s {long_feed} --batch 40") })
+    expect output_of("feed s {long_feed}") == status
+
+    power_loss()
+    expect output_of("status s") == status
+    expect output_of("export s") == output_of("export calm")
   })
 }
 

@@ -1,3 +1,4 @@
+import io
 import random
 import system { FakeDisk }
 
@@ -139,4 +140,73 @@ test "the sample file has its full size from the start" {
   expect Fs.files["s/sample.pages"].size == 8192
   _ = apply("s", List.filled_by(200, at => trial(at + 1, 1)))
   expect Fs.files["s/sample.pages"].size == 8192
+}
+
+fn is_on_disk(text: Str) -> Bool { Fs.files.any((_, contents) => contents.contains(text)) }
+
+test "a withdrawal of several batches is all or nothing, wherever the power fails" {
+  events = List.filled_by(12, at => trial(at + 1, min(at % 3, 1)))
+  create("s", 8, 1)
+  _ = apply("s", events)
+  before = model_sample(8, 1, events)
+  after = before.filter(each => each.participant != 1)
+  expect before.size - after.size >= 4
+
+  changes = each(0..=80)
+  Disk.power_loss_after = changes
+  is_done = {
+    _ = apply("s", [:withdrawal(1)], batch_rows: 3)
+    true
+  } catch io.Error(_) {
+    false
+  }
+
+  expect is_done or changes < 80  // So every change has had its turn.
+  Disk.restart(each(0..3))
+
+  found = sample("s")
+  expect found == after or (found == before and not is_done)
+
+  // The arrivals that make up for it are the same too, and no file has a withdrawn trial.
+  later = [Event.withdrawal(1)] + List.filled_by(9, at => trial(at + 13, 2))
+  _ = apply("s", later)
+  expect sample("s") == model_sample(8, 1, events + later)
+  expect is_on_disk(" of 0.") and not is_on_disk(" of 1.")
+}
+
+test "a withdrawal leaves nothing of its trials in any file" {
+  create("s", 8, 1)
+  _ = apply("s", [trial(1, 1), trial(2, 2)])
+  expect is_on_disk(" of 1.")
+  _ = apply("s", [trial(3, 1), :withdrawal(1)])
+  expect is_on_disk(" of 2.") and not is_on_disk(" of 1.")
+}
+
+test "a withdrawal stages no more than a batch at a time" {
+  create("s", 60, 1)
+  _ = apply("s", List.filled_by(60, at => trial(at + 1, 1)))
+  since = Disk.write_at.calls.size
+  _ = apply("s", [:withdrawal(1)], batch_rows: 5)
+
+  // Each slot takes 128 bytes of the state file, which is all that isn't written in pages.
+  sizes = Disk.write_at.calls[since..].map(call => call.args.data.size)
+  expect sizes.any(size => 4 * 128 < size < 8 * 128)
+  expect sizes.all(size => size % 4096 == 0 or size < 8 * 128)
+}
+
+// pairing.tests shows that fair draws give a fair sample, and this that the real draws are fair. It
+// runs the model, which is far quicker than a fake disk and is shown above to give the same sample.
+test "over many seeds, each pair of remaining trials is sampled equally often" {
+  events = List.filled_by(6, at => trial(at + 1, at % 3))
+    + [Event.withdrawal(1)]
+    + List.filled_by(3, at => trial(at + 7, 0))
+
+  var times = Map<List<Int>, Int>()
+  for seed in 0..4200 {
+    times.increment(model_sample(2, seed, events).map(each => Int(each.number)).sorted())
+  }
+
+  // Seven trials make 21 pairs. A fair sample's chi-square is over 45.3 once in a thousand times.
+  expect times.size == 21
+  expect times.values().sum(count => (count - 200) * (count - 200)) < 45 * 200
 }
