@@ -1,6 +1,6 @@
 // The files in a sample's folder, and the one order in which they're changed.
 import io
-import ./pages { Table }
+import ./pages { Damaged, Table }
 import ./participants { Node, Participants }
 import ./placements { Placement }
 import ./slots { Slot }
@@ -8,6 +8,7 @@ import ./state { Ledger, State }
 
 pub type Files {
   folder: Path,
+  last_commit: Size,
   pub slots: Table<Slot>,
   pub participants: Participants,
   pub placements: Table<Placement>,
@@ -15,24 +16,46 @@ pub type Files {
 
 // Makes the files of an empty sample. It only exists once the last of them, the state, is saved.
 pub fn create(folder: Path, ledger: Ledger) {
-  pages.reserve<Slot>(io.open_to_write("{folder}/sample.pages"), ledger.counts.capacity)
-  _ = io.open_to_write("{folder}/participants.pages")
-  _ = io.open_to_write("{folder}/placements.pages")
+  create_table<Slot>("{folder}/sample.pages", ledger.counts.capacity)
+  create_table<Node>("{folder}/participants.pages", 0)
+  create_table<Placement>("{folder}/placements.pages", 0)
   _ = open(folder, State { ledger })
 }
 
-fn open_table<R: pages.Row>(path: Path, patch: pages.Patch) -> Table<R> {
-  Table.new<R>(io.open_to_write(path, create: false), patch.size)
+// A file that an interrupted `create` left has no stamp, since those are written after the state.
+fn create_table<R: pages.Row>(path: Path, room: Size) {
+  file = io.open_to_write(path)
+  if pages.read_stamp(file) is not none {
+    fail Damaged { file: file.name, problem: "its state file is missing" }
+  }
+
+  pages.reserve<R>(file, room)
+}
+
+// A pending commit may have stamped a file or not, or have been cut short while it did.
+fn belongs_with(stamp: Size?, saved: State) -> Bool {
+  if saved.is_pending and (stamp is none or stamp == saved.commit - 1) { return true }
+  stamp == saved.commit
+}
+
+fn open_table<R: pages.Row>(path: Path, saved: State, size: Size) -> Table<R> {
+  file = io.open_to_write(path, create: false)
+  if not belongs_with(pages.read_stamp(file), saved) {
+    fail Damaged { file: file.name, problem: "it isn't from the same commit as the state file" }
+  }
+
+  Table.new<R>(file, size)
 }
 
 // Opens the tables, and finishes a commit that was cut short.
 pub fn open(folder: Path, saved: State) -> Files {
-  nodes = open_table<Node>("{folder}/participants.pages", saved.participants)
+  nodes = open_table<Node>("{folder}/participants.pages", saved, saved.participants.size)
   opened = Files {
     folder,
-    slots: open_table<Slot>("{folder}/sample.pages", saved.slots),
+    last_commit: saved.commit,
+    slots: open_table<Slot>("{folder}/sample.pages", saved, saved.slots.size),
     participants: Participants.new(nodes),
-    placements: open_table<Placement>("{folder}/placements.pages", saved.placements),
+    placements: open_table<Placement>("{folder}/placements.pages", saved, saved.placements.size),
   }
 
   if saved.is_pending { opened.publish(saved) }
@@ -45,7 +68,9 @@ pub fn Files.rows_in_memory(self) -> Int {
 
 // Makes the ledger and the staged rows durable together. After a failure, open the files anew.
 pub fn Files.commit(edit self, ledger: Ledger) {
+  @last_commit += 1
   pending = State {
+    commit: @last_commit,
     ledger,
     slots: @slots.take_patch(),
     participants: @participants.take_patch(),
@@ -59,11 +84,11 @@ pub fn Files.commit(edit self, ledger: Ledger) {
 fn Files.publish(self, pending: State) {
   state.save(@folder, pending)
 
-  @slots.write(pending.slots)
+  @slots.write(pending.slots, pending.commit)
   @participants.nodes.drop_new_pages(pending.participants)
-  @participants.nodes.write(pending.participants)
+  @participants.nodes.write(pending.participants, pending.commit)
   @placements.drop_new_pages(pending.placements)
-  @placements.write(pending.placements)
+  @placements.write(pending.placements, pending.commit)
 
   state.save(@folder, pending.settled())
 }

@@ -1,7 +1,7 @@
 // These tests run the real main on a simulated machine.
 import server/scenarios {
-  CommandResult, check_all_or_nothing, check_concurrent, power_loss, read_file, run_command,
-  write_file,
+  CommandResult, check_all_or_nothing, check_concurrent, power_loss, read_file, read_file_bytes,
+  remove_file, run_command, write_file,
 }
 
 with scenarios
@@ -44,6 +44,33 @@ test "mistakes are explained" {
 
     write_file("s/state", "not a state")
     expect run_command("status s") == failure("s/state is damaged: it can't be decoded")
+  })
+}
+
+test "a file from before a withdrawal can't bring its trials back" {
+  file = each("state", "sample.pages", "participants.pages", "placements.pages")
+  with_tool(() => {
+    _ = output_of("init s --size 3")
+    _ = output_of("feed s --until 3 --active 1")
+    backup = read_file_bytes("s/{file}") else panic("init made it")
+    _ = output_of("withdraw s 1")
+
+    write_file("s/{file}", backup)
+    blamed = if file == "state" { "participants.pages" } else { file }
+    expect run_command("export s")
+      == failure("s/{blamed} is damaged: it isn't from the same commit as the state file")
+  })
+}
+
+test "init doesn't overwrite a sample that has lost its state file" {
+  with_tool(() => {
+    _ = output_of("init s --size 3")
+    _ = output_of("feed s --until 3")
+    before = read_file_bytes("s/sample.pages")
+    remove_file("s/state")
+    expect run_command("init s --size 3")
+      == failure("s/sample.pages is damaged: its state file is missing")
+    expect read_file_bytes("s/sample.pages") == before
   })
 }
 

@@ -2,6 +2,9 @@
 //
 // Changes are staged in memory, and then taken out as a Patch. Writing a patch again does no harm,
 // so a caller that saves it first can finish the job after a crash.
+//
+// Page 0 has only a stamp, the number of the last commit that was written. It gives away a file
+// that was put back from another time, whose rows would all match their checksums.
 import crc
 import io
 import system
@@ -50,14 +53,14 @@ pub fn Table.new<R: Row>(take file: io.File, size: Size) -> Table<R> {
 
 fn rows_per_page<R: Row>() -> Int { page_bytes / R.row_bytes }
 
-fn page_of<R: Row>(index: Int) -> Int { index / rows_per_page<R>() }
+fn page_of<R: Row>(index: Int) -> Int { 1 + index / rows_per_page<R>() }
 
 // No row crosses the end of a page.
 fn offset_of<R: Row>(index: Int) -> Int {
   page_of<R>(index) * page_bytes + index % rows_per_page<R>() * R.row_bytes
 }
 
-fn pages_for<R: Row>(rows: Size) -> Int { rows.ceil_div(rows_per_page<R>()) }
+fn pages_for<R: Row>(rows: Size) -> Int { 1 + rows.ceil_div(rows_per_page<R>()) }
 
 // Empties the file, and gives it room for this many rows. The zeros are really written, since a
 // block whose first sync fails can stay lost even when it's written again.
@@ -78,6 +81,20 @@ pub fn reserve<R: Row>(file: io.File, rows: Size) {
 
 // The index is included, so that a row that's in the wrong place doesn't pass.
 fn checksum(index: Size, contents: [u8]) -> u32 { crc.crc32c(u32.wrap(index), contents) }
+
+fn write_stamp(file: io.File, commit: Size) {
+  var page = [u8(0); page_bytes]
+  page.store_le64(0, u64(commit))
+  page.store_le32(8, checksum(0, page[..8]))
+  file.write_at(0, page)
+}
+
+// Returns none if the file has no stamp that's whole.
+pub fn read_stamp(file: io.File) -> Size? {
+  bytes = try file.read_exact(0, 8 + checksum_bytes)
+  if bytes.load_le32(8) != checksum(0, bytes[..8]) { return none }
+  Size.of(bytes.load_le64(0))
+}
 
 fn encode<R: Row>(row: R, index: Size, edit zeroed: [u8]) {
   end = R.row_bytes - checksum_bytes
@@ -152,11 +169,9 @@ fn run_end<R: Row>(indexes: [Size], from: Size) -> Size {
   indexes.size
 }
 
-// Writes each page that the patch changes, once and in order, and makes them durable.
-pub fn Table.write(self, patch: Patch) {
-  claim if succeeds and not patch.indexes.is_empty() { io.File.sync returned _ }
-
-  if patch.indexes.is_empty() { return }
+// Writes each page that the patch changes, once and in order, then the stamp, and syncs them.
+pub fn Table.write(self, patch: Patch, commit: Size) {
+  claim if succeeds { io.File.sync returned _ }
 
   var buffer = List.filled(max_run_pages * page_bytes, u8(0)), from = 0
   while from < patch.indexes.size {
@@ -174,6 +189,7 @@ pub fn Table.write(self, patch: Patch) {
     from = to
   }
 
+  write_stamp(@file, commit)
   @file.sync()
 }
 

@@ -12,7 +12,7 @@ Wide is Row {
   fn read(bytes: [u8]) -> Wide? { Wide { value: bytes[0] } }
 }
 
-fn Table.flush(edit self) { @write(@take_patch()) }
+fn Table.flush(edit self) { @write(@take_patch(), 1) }
 
 fn values_of(rows: Table<Wide>) -> List<u8> {
   var values = List<u8>()
@@ -44,8 +44,8 @@ test "a table agrees with a plain list" (steps: List<Step>) {
       :flush => rows.flush()
       :flush_twice => {
         patch = rows.take_patch()
-        rows.write(patch)
-        rows.write(patch)
+        rows.write(patch, 1)
+        rows.write(patch, 1)
       }
     }
 
@@ -54,8 +54,10 @@ test "a table agrees with a plain list" (steps: List<Step>) {
 
   rows.flush()
   expect values_of(rows) == model
-  expect Fs.files["rows"].size == model.size.ceil_div(3) * 4096
+  expect Fs.files["rows"].size == (1 + model.size.ceil_div(3)) * 4096
 }
+
+const stamp = (0, 1)
 
 // The first page and the number of pages of each write, from the given one on.
 fn page_writes(since: Size) -> List<(Int, Int)> {
@@ -72,24 +74,25 @@ test "changed pages are written once, in order, and neighbors together" {
   expect page_writes(since).is_empty()
 
   rows.flush()
-  expect page_writes(since) == [(0, 2), (5, 1), (9, 1)]
+  expect page_writes(since) == [(1, 2), (6, 1), (10, 1), stamp]
 }
 
 test "a table that's longer than one run is written and read in several" {
   values = List.filled_by(800, index => u8(index % 251))
   rows = table_of(values)
-  expect page_writes(0) == [(0, 256), (256, 11)]
+  expect page_writes(0) == [(1, 256), (257, 11), stamp]
   expect values_of(rows) == values
 }
 
 test "a row that's changed, moved, zeroed or cut off is reported" {
   rows = table_of([1, 2, 3])
+  second = 4096 + 1200
   var bytes = copy Fs.files["rows"]
   match each(0..4) {
-    0 => bytes[1500] ^= 1
-    1 => bytes.copy_items(0, 1200, 1200)
-    2 => bytes[1200..2400].fill(0)
-    else => bytes.truncate(2399)
+    0 => bytes[second + 300] ^= 1
+    1 => bytes.copy_items(4096, second, 1200)
+    2 => bytes[second..second + 1200].fill(0)
+    else => bytes.truncate(second + 1199)
   }
 
   Fs.write_file("rows", bytes)

@@ -20,7 +20,7 @@ fn expect_counts(ids: [ParticipantId], batch: Int) {
     model.increment(id)
     if at % batch == 0 {
       patch = participants.take_patch()
-      participants.nodes.write(patch)
+      participants.nodes.write(patch, 1)
     }
   }
 

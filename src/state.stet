@@ -22,6 +22,7 @@ pub data Ledger {
 
 // While `is_pending`, the patches have rows that may not have reached the tables' files.
 pub data State {
+  commit: Size = 1,  // Commits are numbered from 1, which makes the empty sample.
   ledger: Ledger,
   slots: Patch = Patch {},
   participants: Patch = Patch {},
@@ -34,6 +35,7 @@ State is Bytes { is_saved = true }
 // Returns the state as it is once its patches have been written.
 pub fn State.settled(self) -> State {
   State {
+    commit: @commit,
     ledger: @ledger,
     slots: @slots.settled(),
     participants: @participants.settled(),

@@ -137,9 +137,9 @@ test "creating a sample again keeps it, and another size or seed is refused" {
 
 test "the sample file has its full size from the start" {
   create("s", 33, 1)
-  expect Fs.files["s/sample.pages"].size == 8192
+  expect Fs.files["s/sample.pages"].size == 3 * 4096
   _ = apply("s", List.filled_by(200, at => trial(at + 1, 1)))
-  expect Fs.files["s/sample.pages"].size == 8192
+  expect Fs.files["s/sample.pages"].size == 3 * 4096
 }
 
 fn is_on_disk(text: Str) -> Bool { Fs.files.any((_, contents) => contents.contains(text)) }
