@@ -82,6 +82,18 @@ pub fn Files.commit(edit self, ledger: Ledger) {
 
 // Recovery saves the pending state again too, since one that can be read may not be durable yet.
 fn Files.publish(self, pending: State) {
+  // No page is touched until the journal is durable.
+  claim before pages.Table.write(_, _, _) { state.save(_, pending) returned _ }
+  claim before pages.Table.drop_new_pages(_, _) { state.save(_, pending) returned _ }
+
+  // The journal isn't cleared until all three patches have been written and synced.
+  claim before state.save(_, saved) {
+    saved == pending
+      or (pages.Table.write(_, pending.slots, _) returned _
+        and pages.Table.write(_, pending.participants, _) returned _
+        and pages.Table.write(_, pending.placements, _) returned _)
+  }
+
   state.save(@folder, pending)
 
   @slots.write(pending.slots, pending.commit)

@@ -172,6 +172,7 @@ fn run_end<R: Row>(indexes: [Size], from: Size) -> Size {
 // Writes each page that the patch changes, once and in order, then the stamp, and syncs them.
 pub fn Table.write(self, patch: Patch, commit: Size) {
   claim if succeeds { io.File.sync returned _ }
+  claim before io.File.write_at(_, _, _) { io.File.sync never called }
 
   var buffer = List.filled(max_run_pages * page_bytes, u8(0)), from = 0
   while from < patch.indexes.size {

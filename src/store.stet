@@ -44,6 +44,8 @@ pub fn create(folder: Path, capacity: Capacity, seed: Int) {
 
 // Waits for the folder, and finishes any commit or withdrawal that was cut short.
 pub fn open(folder: Path) -> Store {
+  claim if succeeds { result.ledger.leaving is none }
+
   lock = io.lock("{folder}/") catch io.Error { reason: :missing, .. } { fail Refusal.no_sample }
   saved = state.load(folder) else fail Refusal.no_sample
   var store = Store { ledger: saved.ledger, files: files.open(folder, saved), lock }
@@ -76,6 +78,8 @@ pub fn Store.apply(take self, batch_rows: BatchRows, next_event: fn() -> Event?)
 
 // Visits the sample's trials in the order of their slots.
 pub fn Store.each_trial<E>(self, visit: fn(Trial) fails E) {
+  proved require @ledger.leaving is none  // A half-done withdrawal would still have trials here.
+
   @files.slots.each_row(slot => if slot is :trial(trial) { visit(trial) })
 }
 
@@ -86,6 +90,18 @@ fn Store.commit_if_full(edit self, batch_rows: BatchRows) {
 }
 
 fn Store.offer(edit self, take trial: Trial) {
+  // Only the next trial is considered. A repeat changes nothing, and one that's early is refused.
+  claim if (old trial).number != old @ledger.arrivals + 1 { identical(self, old self) }
+  claim if (old trial).number <= old @ledger.arrivals { succeeds }
+  claim if (old trial).number > old @ledger.arrivals + 1 { fails }
+
+  // The next trial is counted exactly once, either in the population or as refused.
+  claim if succeeds and (old trial).number == old @ledger.arrivals + 1 {
+    @ledger.arrivals == old @ledger.arrivals + 1
+      and @ledger.counts.population() + @ledger.refused
+        == (old self).ledger.counts.population() + old @ledger.refused + 1
+  }
+
   if trial.number <= @ledger.arrivals { return }
   if trial.number > @ledger.arrivals + 1 {
     fail Refusal.out_of_order(@ledger.arrivals + 1, trial.number)
