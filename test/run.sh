@@ -6,7 +6,11 @@ set -eu
 "$PROGRAM" feed s --until 5000 > fed
 "$PROGRAM" status s | diff fed -
 grep -qx 'arrivals 5000' fed
-
 "$PROGRAM" export s --out sample.csv
 "$PROGRAM" export s | diff sample.csv -
 [ "$(wc -l < sample.csv)" -eq 101 ]
+
+participant=$(sed -n 2p sample.csv | cut -d, -f2)
+"$PROGRAM" withdraw s "$participant" | grep -x 'withdrawals 1'
+"$PROGRAM" export s > after.csv
+grep -v "^[0-9]*,$participant," sample.csv | diff after.csv -
