@@ -1,7 +1,7 @@
 // These tests run the real main on a simulated machine.
 import server/scenarios {
-  CommandResult, check_all_or_nothing, check_concurrent, power_loss, read_file, read_file_bytes,
-  remove_file, run_command, write_file,
+  CommandResult, check_all_or_nothing, check_concurrent, count_files_containing, power_loss,
+  read_file, read_file_bytes, remove_file, run_command, write_file,
 }
 
 with scenarios
@@ -17,6 +17,36 @@ fn output_of(arguments: Str) -> Text {
 
 fn failure(message: Str) -> CommandResult {
   CommandResult { exit_code: 1, stderr: "sample: {message}\n" }
+}
+
+// This also pins the random numbers, on which a sample that's already on disk depends.
+test "the README's example" {
+  with_tool(() => {
+    expect output_of("init trials --size 5 --seed 7") == ""
+    _ = output_of("feed trials --until 100 --active 3")
+    expect output_of("withdraw trials 3") == """
+      size 5
+      seed 7
+      arrivals 100
+      refused 0
+      withdrawals 1
+      population 72
+      sampled 2
+      unpaired 28
+
+      """
+
+    _ = output_of("feed trials --until 200 --active 3 --withdraw-every 90")
+    expect output_of("export trials") == """
+      trial,participant,data
+      153,7,task=go-no-go response_ms=542 answer=right
+      189,8,task=stroop response_ms=345 answer=right
+      166,7,task=n-back response_ms=645 answer=right
+      97,4,task=n-back response_ms=489 answer=right
+      158,7,task=flanker response_ms=705 answer=right
+
+      """
+  })
 }
 
 test "an export can be saved, but not over the sample" {
@@ -109,6 +139,18 @@ test "whatever fails, running a feed again gives the sample of one that wasn't i
     power_loss()
     expect output_of("status s") == status
     expect output_of("export s") == output_of("export calm")
+  })
+}
+
+test "whatever a feed left behind, a withdrawal erases its trials from every file" {
+  with_tool(() => {
+    _ = output_of("init s --size 5")
+    _ = output_of("feed s --until 2 --active 1")  // The first 25 trials are all participant 1's.
+    _ = simulate(() => run_command("feed s --until 9 --active 1"))
+    expect count_files_containing("task=") >= 1
+
+    _ = output_of("withdraw s 1")
+    expect count_files_containing("task=") == 0
   })
 }
 
