@@ -40,6 +40,7 @@ pub fn Counts.unpaired(self) -> Int { @holes + @gaps }
 // The number of equally likely draws that the next arrival has.
 pub fn Counts.draws(self) -> Int {
   claim result >= 1
+  claim result == if @holes + @gaps > 0 { @holes + @gaps } else { @sampled + @unsampled + 1 }
 
   if @unpaired() > 0 { @unpaired() } else { @population() + 1 }
 }
