@@ -49,6 +49,16 @@ test "the README's example" {
   })
 }
 
+test "who withdraws has no bearing on whose trial comes next" {
+  with_tool(() => {
+    _ = output_of("init s --size 10 --seed 7")
+
+    // With 25 of 100,000 participants gone, it would take a rare chance for a trial to be refused.
+    status = output_of("feed s --until 25 --active 100000 --withdraw-every 1")
+    expect status.lines().has("refused 0")
+  })
+}
+
 test "an export can be saved, but not over the sample" {
   with_tool(() => {
     _ = output_of("init s --size 3")
