@@ -71,3 +71,10 @@ test "a feed goes on as it would have" (seed: Int, after: u8, more: u8) {
   expect events.size == plan.until + plan.until / 4
   expect Feed.new(Plan { ..plan, until: after }, 0).rest() + Feed.new(plan, after).rest() == events
 }
+
+// A feed that was killed may send its last withdrawal again, even after an upgrade. If that named
+// someone else, they'd lose their trials too.
+test "a seed's withdrawals are those of the first version" {
+  plan = Plan { seed: 7, until: 270, active: 1000, withdraw_every: 90 }
+  expect [90, 180, 270].filter_map(number => plan.withdrawal_before(number)) == [717, 406, 396]
+}

@@ -50,6 +50,51 @@ test "the README's example" {
   })
 }
 
+// The first version made this folder, by the commands of the README's example.
+const old_sample = embed "old_sample/"
+
+test "a folder from the first version exports what it did, and can be fed further" {
+  with_tool(() => {
+    for (name, contents) in old_sample { write_file("s/{name}", contents) }
+    expect output_of("export s") == """
+      trial,participant,data
+      153,7,task=go-no-go response_ms=542 answer=right
+      189,8,task=stroop response_ms=345 answer=right
+      166,7,task=n-back response_ms=645 answer=right
+      97,4,task=n-back response_ms=489 answer=right
+      158,7,task=flanker response_ms=705 answer=right
+
+      """
+
+    _ = output_of("withdraw s 7")
+    status = output_of("feed s --until 400 --active 1").lines()
+    expect ["arrivals 400", "refused 0", "sampled 5", "unpaired 0"].all(line => status.has(line))
+    expect not output_of("export s").contains(",7,")
+  })
+}
+
+test "a withdrawal is final, and doesn't reach an earlier export" {
+  with_tool(() => {
+    _ = output_of("init b --size 60 --seed 7")
+    expect output_of("feed b --until 50 --active 1")
+      == "size 60\nseed 7\narrivals 50\n"
+        + "refused 0\nwithdrawals 0\npopulation 50\nsampled 50\nunpaired 0\n"
+    earlier = output_of("export b")
+    _ = output_of("export b --out earlier.csv")
+
+    expect output_of("withdraw b 1")
+      == "size 60\nseed 7\narrivals 50\n"
+        + "refused 0\nwithdrawals 1\npopulation 25\nsampled 25\nunpaired 25\n"
+    expect output_of("withdraw b 3")
+      == "size 60\nseed 7\narrivals 50\n"
+        + "refused 0\nwithdrawals 2\npopulation 25\nsampled 25\nunpaired 25\n"
+    expect output_of("feed b --until 150 --active 1 --batch 7")
+      == "size 60\nseed 7\narrivals 150\n"
+        + "refused 25\nwithdrawals 2\npopulation 100\nsampled 60\nunpaired 0\n"
+    expect read_file("earlier.csv") == earlier
+  })
+}
+
 test "who withdraws has no bearing on whose trial comes next" {
   with_tool(() => {
     _ = output_of("init s --size 10 --seed 7")
