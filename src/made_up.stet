@@ -1,6 +1,6 @@
 // A made-up experiment platform. Each event depends only on the plan and on a trial's number, so a
 // feed can go on from anywhere.
-import random
+import ./chance
 import ./slots { ParticipantId, Trial, TrialNumber }
 import ./store { Event }
 
@@ -33,17 +33,10 @@ pub fn Feed.next(edit self) -> Event? {
   :trial(@plan.trial(number))
 }
 
-type Purpose = trial | withdrawal
-
-// No sample's seed is as large as these, so the events have no bearing on what's sampled.
-fn Plan.generator(self, purpose: Purpose, number: TrialNumber) -> random.Rng {
-  random.stream(i128(@seed) + (i128(Int(purpose) + 1) << 64), number)
-}
-
 fn first_active(number: TrialNumber) -> Int { 1 + (number - 1) / trials_per_participant }
 
 fn Plan.trial(self, number: TrialNumber) -> Trial {
-  var rng = @generator(:trial, number)
+  var rng = chance.generator(@seed, :trial, number)
   participant = first_active(number) + rng.below(@active)
   task = tasks[rng.below(tasks.size)]
   response_ms = 200 + rng.below(400) + rng.below(400)
@@ -55,7 +48,7 @@ fn Plan.trial(self, number: TrialNumber) -> Trial {
 fn Plan.withdrawal_before(self, number: TrialNumber) -> ParticipantId? {
   if number % (try @withdraw_every) != 0 { return none }
 
-  var rng = @generator(:withdrawal, number)
+  var rng = chance.generator(@seed, :withdrawal, number)
   1 + rng.below(first_active(number) + @active - 1)
 }
 

@@ -31,20 +31,20 @@ test "the README's example" {
       arrivals 100
       refused 0
       withdrawals 1
-      population 72
-      sampled 2
-      unpaired 28
+      population 69
+      sampled 3
+      unpaired 31
 
       """
 
     _ = output_of("feed trials --until 200 --active 3 --withdraw-every 90")
     expect output_of("export trials") == """
       trial,participant,data
-      153,7,task=go-no-go response_ms=542 answer=right
-      189,8,task=stroop response_ms=345 answer=right
-      166,7,task=n-back response_ms=645 answer=right
-      97,4,task=n-back response_ms=489 answer=right
-      158,7,task=flanker response_ms=705 answer=right
+      174,8,task=go-no-go response_ms=604 answer=right
+      131,8,task=n-back response_ms=697 answer=right
+      97,4,task=stroop response_ms=605 answer=right
+      76,4,task=go-no-go response_ms=509 answer=right
+      21,2,task=flanker response_ms=779 answer=right
 
       """
   })

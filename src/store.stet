@@ -3,7 +3,7 @@
 // Every decision depends only on the seed and on the events before it, and a commit always holds
 // whole steps. So where the commits fall, and whether the process was killed, makes no difference.
 import io
-import random
+import ./chance
 import ./files { Files }
 import ./pages { Link }
 import ./pairing { Capacity }
@@ -124,9 +124,8 @@ fn Store.offer(edit self, take trial: Trial) {
   @files.participants.set(participant, entry)
 }
 
-// Each trial has a generator of its own, so there's no generator's state to save.
 fn draw(seed: Int, number: TrialNumber, draws: Int) -> Int {
-  var rng = random.stream(seed, number)
+  var rng = chance.generator(seed, :sampling, number)
   rng.below(draws)
 }
 

@@ -45,7 +45,7 @@ fn model_sample(capacity: Int, seed: Int, events: [Event]) -> List<Trial> {
       }
       :trial(arrival) => if not withdrawn.has(arrival.participant) {
         population.push(arrival)
-        var rng = random.stream(seed, arrival.number)
+        var rng = chance.generator(seed, :sampling, arrival.number)
         if holes.size + good_deletions > 0 {
           if rng.below(holes.size + good_deletions) < holes.size {
             slots[holes.pop() else panic("there's a hole")] = arrival
