@@ -1,21 +1,23 @@
 # Notes
 
 ## Open questions
-- **May a participant come back after withdrawing?** The spec doesn't say. A withdrawal is final here,
-  since that is the safer reading: a trial that arrives late from such a participant is refused. So the
-  participant's number is kept for good, with none of their trials. Someone who consents again needs a
-  new number.
-- **Should a withdrawal reach exports that were made before it?** It doesn't. Whoever keeps an old
-  export or a backup has to replace it.
+None.
 
 ## Rules that must always hold
-1. The same seed and events give the same sample, however often the process is killed.
-2. A withdrawn trial never appears in an export.
+1. The same seed and commands give the same sample, whatever the batch and however often the process is
+   killed.
+2. A withdrawn trial never appears in an export that's made after the withdrawal.
 3. Each arrival is considered exactly once.
 4. The sample never exceeds its size.
-5. The sample is fair: any two sets of equally many remaining trials are equally likely to be it.
+5. What's exported after a feed is a fair sample of the remaining trials that were fed: any two sets of
+   equally many are equally likely to be it. For any seed and options, a trial's chance doesn't depend on
+   whose it is, on its data, or on who else withdrew.
 6. What a command reported as done survives a kill or a power cut.
 7. Memory doesn't grow with the sample, or with the number of trials or participants.
+8. A withdrawal is final. A trial that arrives later from that participant is refused, so their number
+   is kept for good, with none of their trials. Someone who consents again needs a new number.
+9. A withdrawal doesn't reach exports that were made before it. Whoever keeps an old export or a backup
+   has to replace it.
 
 ## Other rules
 - Withdrawing twice changes nothing. A participant who has no trials yet may withdraw, so a mistyped

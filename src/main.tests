@@ -50,7 +50,7 @@ test "the README's example" {
   })
 }
 
-// The first version made this folder, by the commands of the README's example.
+// The first version made this folder, by the commands of the README's example. Don't make it again.
 const old_sample = embed "old_sample/"
 
 test "a folder from the first version exports what it did, and can be fed further" {
