@@ -34,11 +34,21 @@ fn create_table<R: pages.Row>(path: Path, room: Size) {
 
 // A pending commit may have stamped a file or not, or have been cut short while it did.
 fn belongs_with(stamp: Size?, saved: State) -> Bool {
+  claim if stamp == saved.commit { result }
+
+  // A file never comes from a later commit, or lacks one that the journal can't write again.
+  claim if result and stamp is some(commit) { saved.commit - 1 <= commit <= saved.commit }
+  claim if result and not saved.is_pending { stamp == saved.commit }
+
   if saved.is_pending and (stamp is none or stamp == saved.commit - 1) { return true }
   stamp == saved.commit
 }
 
 fn open_table<R: pages.Row>(path: Path, saved: State, size: Size) -> Table<R> {
+  claim if succeeds {
+    any pages.read_stamp(_) returned stamp { belongs_with(stamp, saved) }
+  }
+
   file = io.open_to_write(path, create: false)
   if not belongs_with(pages.read_stamp(file), saved) {
     fail Damaged { file: file.name, problem: "it isn't from the same commit as the state file" }

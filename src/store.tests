@@ -182,6 +182,22 @@ test "a withdrawal leaves nothing of its trials in any file" {
   expect is_on_disk(" of 2.") and not is_on_disk(" of 1.")
 }
 
+test "a file from before a withdrawal is refused, wherever a later commit was cut short" {
+  path = each("s/sample.pages", "s/participants.pages", "s/placements.pages")
+  create("s", 8, 1)
+  _ = apply("s", [trial(1, 1), trial(2, 2)])
+  backup = copy Fs.files[path]
+  _ = apply("s", [:withdrawal(1)])
+
+  changes = each(0..=30)
+  Disk.power_loss_after = changes
+  _ = apply("s", [trial(3, 3)]) catch io.Error(_) { expect changes < 30 }
+  Disk.restart(0)
+
+  Fs.write_file(path, backup)
+  expect sample("s") fails pages.Damaged { .. }
+}
+
 test "a withdrawal stages no more than a batch at a time" {
   create("s", 60, 1)
   _ = apply("s", List.filled_by(60, at => trial(at + 1, 1)))
