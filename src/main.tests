@@ -180,6 +180,16 @@ test "whatever fails, a participant withdraws wholly or not at all" {
   })
 }
 
+test "a feed commits each time that --batch rows are staged" {
+  with_tool(() => {
+    _ = output_of("init s --size 40")
+
+    // Each trial stages a slot and a placement, and they share one participant's row.
+    _ = output_of("feed s --until 25 --active 1 --batch 11")
+    expect read_file_bytes("s/sample.pages")?.le64(0) == 1 + 5  // The stamp counts init's too.
+  })
+}
+
 const long_feed = "--until 70 --active 3 --withdraw-every 20"
 
 test "whatever fails, running a feed again gives the sample of one that wasn't interrupted" {

@@ -210,6 +210,64 @@ test "a withdrawal stages no more than a batch at a time" {
   expect sizes.all(size => size % 4096 == 0 or size < 8 * 128)
 }
 
+// Each of these fills a batch in its own way. Refused trials change no row, but do remember one.
+type Load = sampled_trials | new_participants | refused_trials | withdrawals
+
+test "whatever the events, a batch of them is saved before more are taken" {
+  (load, batch_rows) = (each(Load.all), each(1, 7))
+  create("s", if load is :sampled_trials { 50 } else { 1 }, 1)
+  if load is :refused_trials { _ = apply("s", List.filled_by(50, at => :withdrawal(at))) }
+
+  before = saved_events()
+  var taken = 0
+  _ = open("s").apply(batch_rows, () => {
+    expect before + taken - saved_events() <= batch_rows
+    if taken == 50 { return none }
+
+    taken += 1
+    match load {
+      :sampled_trials => trial(taken, 1)
+      :new_participants | :refused_trials => trial(taken, taken - 1)
+      :withdrawals => :withdrawal(taken)
+    }
+  })
+
+  expect saved_events() == before + 50
+}
+
+fn saved_events() -> Int {
+  saved = state.load("s") else panic("it was created")
+  saved.ledger.arrivals + saved.ledger.withdrawals
+}
+
+test "a feed that's partly saved goes on to the same sample, wherever the power fails" {
+  events = List.filled_by(8, at => trial(at + 1, at % 3))
+    + [Event.withdrawal(1)]
+    + List.filled_by(8, at => trial(at + 9, at % 4))
+  create("s", 6, 1)
+
+  changes = each(0..=100)
+  Disk.power_loss_after = changes
+  var taken = 0
+  _ = open("s").apply(7, () => {
+    event = try events.get(taken)
+    taken += 1
+    event
+  }) catch io.Error(_) {
+    expect changes < 100  // So every change has had its turn.
+  }
+
+  // At most a batch is lost, and the event that was waiting for it.
+  Disk.restart(each(0..3))
+  saved = saved_events()
+  expect taken - 8 <= saved <= taken
+  expect sample("s") == model_sample(6, 1, events[..saved])
+
+  ledger = apply("s", events[saved..])
+  expect (ledger.arrivals, ledger.refused, ledger.counts.population()) == (16, 2, 11)
+  expect sample("s") == model_sample(6, 1, events)
+}
+
 // pairing.tests shows that fair draws give a fair sample, and this that the real draws are fair. It
 // runs the model, which is far quicker than a fake disk and is shown above to give the same sample.
 test "over many seeds, each pair of remaining trials is sampled equally often" {
