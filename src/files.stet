@@ -59,6 +59,8 @@ fn open_table<R: pages.Row>(path: Path, saved: State, size: Size) -> Table<R> {
 
 // Opens the tables, and finishes a commit that was cut short.
 pub fn open(folder: Path, saved: State) -> Files {
+  claim if succeeds { result.rows_held() == 0 }
+
   nodes = open_table<Node>("{folder}/participants.pages", saved, saved.participants.size)
   opened = Files {
     folder,
@@ -72,12 +74,23 @@ pub fn open(folder: Path, saved: State) -> Files {
   opened
 }
 
+// How full the four maps are that grow between commits. Two of them are about the same rows.
+pub spec fn Files.rows_held(self) -> Int {
+  @slots.staged.size
+    + @placements.staged.size
+    + max(@participants.nodes.staged.size, @participants.found.size)
+}
+
 pub fn Files.rows_in_memory(self) -> Int {
+  claim result == @rows_held()
+
   @slots.staged_rows() + @participants.rows_in_memory() + @placements.staged_rows()
 }
 
 // Makes the ledger and the staged rows durable together. After a failure, open the files anew.
 pub fn Files.commit(edit self, ledger: Ledger) {
+  claim if succeeds { @rows_held() == 0 }
+
   @last_commit += 1
   pending = State {
     commit: @last_commit,

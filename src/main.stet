@@ -42,6 +42,8 @@ Export is cli.Cli
 data OutputInsideSample {}
 
 fn feed(folder: Path, options: Feed) -> Ledger {
+  claim before store.Store.apply(_, batch_rows, _) { batch_rows == options.batch }
+
   sample = store.open(folder)
   plan = made_up.Plan {
     seed: sample.ledger.seed,

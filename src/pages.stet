@@ -43,7 +43,7 @@ pub fn Link.read(bytes: [u8], at: Size) -> Link? {
 pub type Table<R: Row> {
   file: io.File,
   pub readonly size: Size,
-  staged: Map<Size, R>,
+  pub readonly staged: Map<Size, R>,
   old_size: Size,  // the size without the staged rows
 }
 
@@ -141,6 +141,8 @@ pub fn Table.staged_rows(self) -> Size { @staged.size }
 
 // Takes out the staged rows. The table mustn't be read until the patch has been written.
 pub fn Table.take_patch(edit self) -> Patch {
+  claim @staged.size == 0
+
   var indexes = @staged.keys(), rows = List.filled(@staged.size * R.row_bytes, u8(0))
   indexes.sort_by_int(index => index)
   for at, index in indexes {

@@ -41,7 +41,10 @@ pub Node is pages.Row {
 }
 
 // `found` has the rows of the participants that this batch has met, to save searching again.
-pub type Participants { pub readonly nodes: Table<Node>, found: Map<ParticipantId, Size> }
+pub type Participants {
+  pub readonly nodes: Table<Node>,
+  pub readonly found: Map<ParticipantId, Size>,
+}
 
 pub fn Participants.new(take nodes: Table<Node>) -> Participants {
   Participants { nodes, found: Map() }
@@ -72,6 +75,8 @@ pub fn Participants.take_patch(edit self) -> Patch {
 }
 
 fn find_or_add(edit nodes: Table<Node>, id: ParticipantId) -> Size {
+  claim nodes.staged.size <= old nodes.staged.size + 2
+
   if nodes.size == 0 { return nodes.push(Node { id }) }
 
   var row: Size = 0, bits: Int = id

@@ -18,6 +18,9 @@ pub type Event = trial(Trial) | withdrawal(ParticipantId)
 pub type BatchRows = Int where it >= 1
 pub const default_batch_rows = 1 << 18
 
+// A batch is only looked at between steps, and one step stages no more than this.
+const max_step_rows = 12
+
 pub type Refusal =
   | no_sample
   | other_sample(capacity: Int, seed: Int)
@@ -44,7 +47,11 @@ pub fn create(folder: Path, capacity: Capacity, seed: Int) {
 
 // Waits for the folder, and finishes any commit or withdrawal that was cut short.
 pub fn open(folder: Path) -> Store {
-  claim if succeeds { result.ledger.leaving is none }
+  claim if succeeds {
+    result.ledger.leaving is none and result.files.rows_held() == 0
+  }
+
+  claim before Files.commit(held, _) { held.rows_held() <= default_batch_rows + max_step_rows }
 
   lock = io.lock("{folder}/") catch io.Error { reason: :missing, .. } { fail Refusal.no_sample }
   saved = state.load(folder) else fail Refusal.no_sample
@@ -62,9 +69,18 @@ pub fn open(folder: Path) -> Store {
 //
 // This uses up the store, since a failure can leave what's in memory half changed.
 pub fn Store.apply(take self, batch_rows: BatchRows, next_event: fn() -> Event?) -> Ledger {
+  proved require @files.rows_held() == 0
+
+  // No event is applied on top of a full batch, and no commit is much more than one.
+  claim before Store.offer(store, _) { store.files.rows_held() < batch_rows }
+  claim before Store.withdraw(store, _, _) { store.files.rows_held() < batch_rows }
+  claim before Files.commit(held, _) { held.rows_held() <= batch_rows + max_step_rows }
+
   var store = take self
   before = copy store.ledger
   while next_event() is some(event) {
+    invariant store.files.rows_held() <= batch_rows + max_step_rows
+
     store.commit_if_full(batch_rows)
     match take event {
       :trial(trial) => store.offer(trial)
@@ -86,6 +102,8 @@ pub fn Store.each_trial<E>(self, visit: fn(Trial) fails E) {
 fn Store.commit(edit self) { @files.commit(@ledger) }
 
 fn Store.commit_if_full(edit self, batch_rows: BatchRows) {
+  claim if succeeds { @files.rows_held() < batch_rows }
+
   if @files.rows_in_memory() >= batch_rows { @commit() }
 }
 
@@ -101,6 +119,8 @@ fn Store.offer(edit self, take trial: Trial) {
       and @ledger.counts.population() + @ledger.refused
         == (old self).ledger.counts.population() + old @ledger.refused + 1
   }
+
+  claim @files.rows_held() <= (old self).files.rows_held() + max_step_rows
 
   if trial.number <= @ledger.arrivals { return }
   if trial.number > @ledger.arrivals + 1 {
@@ -157,6 +177,10 @@ fn Store.push_hole(edit self, slot: Size) {
 }
 
 fn Store.withdraw(edit self, participant: ParticipantId, batch_rows: BatchRows) {
+  proved require @files.rows_held() < batch_rows
+  claim if succeeds { @files.rows_held() <= batch_rows + max_step_rows }
+  claim before Files.commit(held, _) { held.rows_held() <= batch_rows + max_step_rows }
+
   entry = @files.participants.get(participant)
   if entry.has_withdrawn { return }
 
@@ -168,9 +192,15 @@ fn Store.withdraw(edit self, participant: ParticipantId, batch_rows: BatchRows) 
 
 // Takes out the leaving participant's sampled trials one by one, and then all of their others.
 fn Store.finish_withdrawal(edit self, batch_rows: BatchRows) {
+  proved require @files.rows_held() <= batch_rows + 6  // which leaves room for a step
+  claim if succeeds { @files.rows_held() <= batch_rows + max_step_rows }
+  claim before Files.commit(held, _) { held.rows_held() <= batch_rows + max_step_rows }
+
   participant = @ledger.leaving else return
   var entry = @files.participants.get(participant)
   while entry.last_placement.row is some(row) {
+    invariant @files.rows_held() <= batch_rows + 8
+
     placement = @files.placements.get(row)
     if @files.slots.get(placement.slot) is :trial(trial) and trial.participant == participant {
       @push_hole(placement.slot)
