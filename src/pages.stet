@@ -40,15 +40,39 @@ pub fn Link.read(bytes: [u8], at: Size) -> Link? {
   if stored == 0 { Link {} } else { Link { row: try Size.of(stored - 1) } }
 }
 
+// Two of the fields are only for proofs, which can't see into a file.
+// - `rows`: what the table should hold, which is what it began with and each change since.
+// - `reads_back`: whether each `get` so far has agreed with `rows`. Proofs about what's in a table
+//   take this as a condition, and pages.tests checks it.
 pub type Table<R: Row> {
   file: io.File,
   pub readonly size: Size,
   pub readonly staged: Map<Size, R>,
   old_size: Size,  // the size without the staged rows
+  pub readonly rows: ProofOnly<List<R>>,
+  pub readonly reads_back: ProofOnly<Bool>,
 }
+  claim if @reads_back { @rows.size == @size }
 
-pub fn Table.new<R: Row>(take file: io.File, size: Size) -> Table<R> {
-  Table { file, size, staged: Map(), old_size: size }
+fn no_rows<R: Row>() -> ProofOnly<List<R>> { proof_only([]) }
+
+// `rows` stands for what the file holds. It's never worked out, and a claim holds whatever it is.
+pub fn Table.new<R: Row>(
+  take file: io.File,
+  size: Size,
+  rows: ProofOnly<List<R>> = no_rows<R>(),
+) -> Table<R> {
+  claim result.size == size and result.staged.size == 0
+  claim identical(result.rows, rows) and result.reads_back == (rows.size == size)
+
+  Table {
+    file,
+    size,
+    staged: Map(),
+    old_size: size,
+    rows,
+    reads_back: proof_only(rows.size == size),
+  }
 }
 
 fn rows_per_page<R: Row>() -> Int { page_bytes / R.row_bytes }
@@ -116,7 +140,18 @@ fn Table.decode(self, index: Size, bytes: [u8]) -> R {
 }
 
 // Returns a row, with any change that's staged. The index may come from a link in a file.
-pub fn Table.get(self, index: Size) -> R {
+pub fn Table.get(edit self, index: Size) -> R {
+  claim identical(self, Table { ..old self, reads_back: @reads_back })
+  claim if succeeds {
+    index < @size and @reads_back == (old @reads_back and identical(result, @rows[index]))
+  }
+
+  row = @read(index)
+  @reads_back = proof_only(@reads_back and identical(row, @rows[index]))
+  row
+}
+
+fn Table.read(self, index: Size) -> R {
   if index >= @size { fail @damaged(index, "is past the end") }
   if @staged.get(index) is some(row) { return row }
   bytes = @file.read_exact(offset_of<R>(index), R.row_bytes) else fail @damaged(index, "is missing")
@@ -127,11 +162,21 @@ pub fn Table.get(self, index: Size) -> R {
 pub fn Table.set(edit self, index: Size, take row: R) {
   require index < @size
 
+  claim @staged.has(index) and identical(@staged[index], old row)
+  claim @reads_back == old @reads_back
+  claim if @reads_back { identical(@rows, (old @rows).with_item_at(index, old row)) }
+
+  @rows = proof_only(if @reads_back { @rows.with_item_at(index, row) } else { @rows })
   @staged[index] = row
 }
 
 // Stages a new last row, and returns its index.
 pub fn Table.push(edit self, take row: R) -> Size {
+  claim @staged.has(result) and identical(@staged[result], old row)
+  claim result == old @size and @reads_back == old @reads_back
+  claim identical(@rows, old @rows + [old row])
+
+  @rows = proof_only(@rows + [row])
   @staged[@size] = row
   @size += 1
   @size - 1
@@ -142,6 +187,8 @@ pub fn Table.staged_rows(self) -> Size { @staged.size }
 // Takes out the staged rows. The table mustn't be read until the patch has been written.
 pub fn Table.take_patch(edit self) -> Patch {
   claim @staged.size == 0
+  claim result.size == @size == old @size
+  claim identical(@rows, old @rows) and @reads_back == old @reads_back
 
   var indexes = @staged.keys(), rows = List.filled(@staged.size * R.row_bytes, u8(0))
   indexes.sort_by_int(index => index)

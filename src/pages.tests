@@ -85,7 +85,7 @@ test "a table that's longer than one run is written and read in several" {
 }
 
 test "a row that's changed, moved, zeroed or cut off is reported" {
-  rows = table_of([1, 2, 3])
+  var rows = table_of([1, 2, 3])
   second = 4096 + 1200
   var bytes = copy Fs.files["rows"]
   match each(0..4) {
