@@ -4,6 +4,7 @@ import ./pages { Damaged, Table }
 import ./participants { Node, Participants }
 import ./placements { Placement }
 import ./slots { Slot }
+import ./soundness { Contents, is_sound }
 import ./state { Ledger, State }
 
 pub type Files {
@@ -12,10 +13,27 @@ pub type Files {
   pub slots: Table<Slot>,
   pub participants: Participants,
   pub placements: Table<Placement>,
+  pub readonly began_sound: ProofOnly<Bool>,
+}
+
+pub spec fn Files.contents(self) -> Contents {
+  Contents { slots: @slots.rows, nodes: @participants.nodes.rows, placements: @placements.rows }
+}
+
+// What proofs take for granted of the disk: the files were sound when they were opened, and each
+// row that has been read since was the one that was last put there.
+pub spec fn Files.are_faithful(self) -> Bool {
+  @began_sound and @slots.reads_back and @participants.nodes.reads_back and @placements.reads_back
+}
+
+pub spec fn Files.agree_with(self, ledger: Ledger) -> Bool {
+  if @are_faithful() { is_sound(ledger, @contents()) }
 }
 
 // Makes the files of an empty sample. It only exists once the last of them, the state, is saved.
 pub fn create(folder: Path, ledger: Ledger) {
+  proved require is_sound(ledger, soundness.empty())
+
   create_table<Slot>("{folder}/sample.pages", ledger.counts.capacity)
   create_table<Node>("{folder}/participants.pages", 0)
   create_table<Placement>("{folder}/placements.pages", 0)
@@ -44,7 +62,12 @@ fn belongs_with(stamp: Size?, saved: State) -> Bool {
   stamp == saved.commit
 }
 
-fn open_table<R: pages.Row>(path: Path, saved: State, size: Size) -> Table<R> {
+fn open_table<R: pages.Row>(
+  path: Path,
+  saved: State,
+  size: Size,
+  rows: ProofOnly<List<R>>,
+) -> Table<R> {
   claim if succeeds {
     any pages.read_stamp(_) returned stamp { belongs_with(stamp, saved) }
   }
@@ -54,20 +77,46 @@ fn open_table<R: pages.Row>(path: Path, saved: State, size: Size) -> Table<R> {
     fail Damaged { file: file.name, problem: "it isn't from the same commit as the state file" }
   }
 
-  Table.new<R>(file, size)
+  Table.new<R>(file, size, rows)
 }
 
 // Opens the tables, and finishes a commit that was cut short.
-pub fn open(folder: Path, saved: State) -> Files {
-  claim if succeeds { result.rows_held() == 0 }
+//
+// `held` stands for what the tables hold once that's done. It's never worked out, and the proofs
+// are for any value of it, so no caller has to pass one.
+pub fn open(folder: Path, saved: State, held: ProofOnly<Contents> = soundness.empty()) -> Files {
+  claim if succeeds { result.rows_held() == 0 and result.agree_with(saved.ledger) }
+  claim if succeeds
+      and is_sound(saved.ledger, held)
+      and held.slots.size == saved.slots.size
+      and held.nodes.size == saved.participants.size
+      and held.placements.size == saved.placements.size {
+    result.are_faithful() and identical(result.contents(), held)
+  }
 
-  nodes = open_table<Node>("{folder}/participants.pages", saved, saved.participants.size)
+  nodes = open_table<Node>(
+    "{folder}/participants.pages",
+    saved,
+    saved.participants.size,
+    proof_only(held.nodes),
+  )
   opened = Files {
     folder,
     last_commit: saved.commit,
-    slots: open_table<Slot>("{folder}/sample.pages", saved, saved.slots.size),
+    slots: open_table<Slot>(
+      "{folder}/sample.pages",
+      saved,
+      saved.slots.size,
+      proof_only(held.slots),
+    ),
     participants: Participants.new(nodes),
-    placements: open_table<Placement>("{folder}/placements.pages", saved, saved.placements.size),
+    placements: open_table<Placement>(
+      "{folder}/placements.pages",
+      saved,
+      saved.placements.size,
+      proof_only(held.placements),
+    ),
+    began_sound: proof_only(is_sound(saved.ledger, held)),
   }
 
   if saved.is_pending { opened.publish(saved) }
@@ -89,7 +138,12 @@ pub fn Files.rows_in_memory(self) -> Int {
 
 // Makes the ledger and the staged rows durable together. After a failure, open the files anew.
 pub fn Files.commit(edit self, ledger: Ledger) {
-  claim if succeeds { @rows_held() == 0 }
+  proved require @agree_with(ledger)  // Nothing unsound is ever saved.
+  claim if succeeds { @rows_held() == 0 and @agree_with(ledger) }
+
+  // Where a commit falls makes no difference to the rows.
+  claim identical(@contents(), (old self).contents())
+    and @are_faithful() == (old self).are_faithful()
 
   @last_commit += 1
   pending = State {

@@ -10,6 +10,7 @@ import ./pairing { Capacity }
 import ./participants { Entry }
 import ./placements { Placement }
 import ./slots { ParticipantId, Trial, TrialNumber }
+import ./soundness { Contents }
 import ./state { Ledger }
 
 pub type Event = trial(Trial) | withdrawal(ParticipantId)
@@ -29,6 +30,15 @@ pub type Refusal =
 // Other processes wait for the folder until this is dropped.
 pub type Store { pub readonly ledger: Ledger, files: Files, lock: io.Lock }
 
+pub spec fn Store.is_sound(self) -> Bool { @files.agree_with(@ledger) }
+
+// The two differ at most in which of their rows have been written.
+spec fn Store.is_like(self, other: Store) -> Bool {
+  @ledger == other.ledger
+    and identical(@files.contents(), other.files.contents())
+    and @files.are_faithful() == other.files.are_faithful()
+}
+
 // Makes an empty sample. If the same one is there already, it's left as it is.
 pub fn create(folder: Path, capacity: Capacity, seed: Int) {
   io.make_folders(folder)
@@ -46,16 +56,17 @@ pub fn create(folder: Path, capacity: Capacity, seed: Int) {
 }
 
 // Waits for the folder, and finishes any commit or withdrawal that was cut short.
-pub fn open(folder: Path) -> Store {
+pub fn open(folder: Path, held: ProofOnly<Contents> = soundness.empty()) -> Store {
+  claim if succeeds { result.is_sound() }
   claim if succeeds {
     result.ledger.leaving is none and result.files.rows_held() == 0
   }
 
-  claim before Files.commit(held, _) { held.rows_held() <= default_batch_rows + max_step_rows }
+  claim before Files.commit(batch, _) { batch.rows_held() <= default_batch_rows + max_step_rows }
 
   lock = io.lock("{folder}/") catch io.Error { reason: :missing, .. } { fail Refusal.no_sample }
   saved = state.load(folder) else fail Refusal.no_sample
-  var store = Store { ledger: saved.ledger, files: files.open(folder, saved), lock }
+  var store = Store { ledger: saved.ledger, files: files.open(folder, saved, held), lock }
   if store.ledger.leaving is not none {
     store.finish_withdrawal(default_batch_rows)
     store.commit()
@@ -69,16 +80,17 @@ pub fn open(folder: Path) -> Store {
 //
 // This uses up the store, since a failure can leave what's in memory half changed.
 pub fn Store.apply(take self, batch_rows: BatchRows, next_event: fn() -> Event?) -> Ledger {
-  proved require @files.rows_held() == 0
+  proved require @is_sound() and @files.rows_held() == 0
 
   // No event is applied on top of a full batch, and no commit is much more than one.
   claim before Store.offer(store, _) { store.files.rows_held() < batch_rows }
   claim before Store.withdraw(store, _, _) { store.files.rows_held() < batch_rows }
-  claim before Files.commit(held, _) { held.rows_held() <= batch_rows + max_step_rows }
+  claim before Files.commit(batch, _) { batch.rows_held() <= batch_rows + max_step_rows }
 
   var store = take self
   before = copy store.ledger
   while next_event() is some(event) {
+    invariant store.is_sound()
     invariant store.files.rows_held() <= batch_rows + max_step_rows
 
     store.commit_if_full(batch_rows)
@@ -94,20 +106,32 @@ pub fn Store.apply(take self, batch_rows: BatchRows, next_event: fn() -> Event?)
 
 // Visits the sample's trials in the order of their slots.
 pub fn Store.each_trial<E>(self, visit: fn(Trial) fails E) {
+  proved require @is_sound()
   proved require @ledger.leaving is none  // A half-done withdrawal would still have trials here.
 
   @files.slots.each_row(slot => if slot is :trial(trial) { visit(trial) })
 }
 
-fn Store.commit(edit self) { @files.commit(@ledger) }
+fn Store.commit(edit self) {
+  proved require @is_sound()
+  claim if succeeds { @is_sound() and @files.rows_held() == 0 }
+  claim @is_like(old self)
+
+  @files.commit(@ledger)
+}
 
 fn Store.commit_if_full(edit self, batch_rows: BatchRows) {
-  claim if succeeds { @files.rows_held() < batch_rows }
+  proved require @is_sound()
+  claim if succeeds { @is_sound() and @files.rows_held() < batch_rows }
+  claim @is_like(old self)
 
   if @files.rows_in_memory() >= batch_rows { @commit() }
 }
 
 fn Store.offer(edit self, take trial: Trial) {
+  proved require @is_sound()
+  claim if succeeds { @is_sound() }
+
   // Only the next trial is considered. A repeat changes nothing, and one that's early is refused.
   claim if (old trial).number != old @ledger.arrivals + 1 { identical(self, old self) }
   claim if (old trial).number <= old @ledger.arrivals { succeeds }
@@ -177,9 +201,12 @@ fn Store.push_hole(edit self, slot: Size) {
 }
 
 fn Store.withdraw(edit self, participant: ParticipantId, batch_rows: BatchRows) {
-  proved require @files.rows_held() < batch_rows
-  claim if succeeds { @files.rows_held() <= batch_rows + max_step_rows }
-  claim before Files.commit(held, _) { held.rows_held() <= batch_rows + max_step_rows }
+  proved require @is_sound() and @files.rows_held() < batch_rows
+  claim if succeeds {
+    @is_sound() and @files.rows_held() <= batch_rows + max_step_rows
+  }
+
+  claim before Files.commit(batch, _) { batch.rows_held() <= batch_rows + max_step_rows }
 
   entry = @files.participants.get(participant)
   if entry.has_withdrawn { return }
@@ -192,13 +219,19 @@ fn Store.withdraw(edit self, participant: ParticipantId, batch_rows: BatchRows) 
 
 // Takes out the leaving participant's sampled trials one by one, and then all of their others.
 fn Store.finish_withdrawal(edit self, batch_rows: BatchRows) {
+  proved require @is_sound()
   proved require @files.rows_held() <= batch_rows + 6  // which leaves room for a step
-  claim if succeeds { @files.rows_held() <= batch_rows + max_step_rows }
-  claim before Files.commit(held, _) { held.rows_held() <= batch_rows + max_step_rows }
+  claim if succeeds {
+    @is_sound() and @files.rows_held() <= batch_rows + max_step_rows
+  }
+
+  claim before Files.commit(batch, _) { batch.rows_held() <= batch_rows + max_step_rows }
+  claim if succeeds { @ledger.leaving is none }
 
   participant = @ledger.leaving else return
   var entry = @files.participants.get(participant)
   while entry.last_placement.row is some(row) {
+    invariant @is_sound()
     invariant @files.rows_held() <= batch_rows + 8
 
     placement = @files.placements.get(row)
