@@ -27,7 +27,7 @@ pub spec fn Files.are_faithful(self) -> Bool {
 }
 
 pub spec fn Files.agree_with(self, ledger: Ledger) -> Bool {
-  if @are_faithful() { is_sound(ledger, @contents()) }
+  if @are_faithful() { is_sound(ledger, @contents()) and @participants.is_sound() }
 }
 
 // Makes the files of an empty sample. It only exists once the last of them, the state, is saved.

@@ -139,6 +139,9 @@ fn Participants.row_of(edit self, id: ParticipantId) -> Size {
 pub fn Participants.rows_in_memory(self) -> Size { max(@nodes.staged_rows(), @found.size) }
 
 pub fn Participants.take_patch(edit self) -> Patch {
+  claim @found.size == 0 and @nodes.staged.size == 0
+  claim identical(@nodes.rows, old @nodes.rows) and @nodes.reads_back == old @nodes.reads_back
+
   @found.clear()
   @nodes.take_patch()
 }

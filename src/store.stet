@@ -7,10 +7,10 @@ import ./chance
 import ./files { Files }
 import ./pages { Link }
 import ./pairing { Capacity }
-import ./participants { Entry }
+import ./participants { Entry, entry_in }
 import ./placements { Placement }
 import ./slots { ParticipantId, Trial, TrialNumber }
-import ./soundness { Contents }
+import ./soundness { Contents, counts_agree }
 import ./state { Ledger }
 
 pub type Event = trial(Trial) | withdrawal(ParticipantId)
@@ -31,6 +31,9 @@ pub type Refusal =
 pub type Store { pub readonly ledger: Ledger, files: Files, lock: io.Lock }
 
 pub spec fn Store.is_sound(self) -> Bool { @files.agree_with(@ledger) }
+
+// It's sound, and between events.
+pub spec fn Store.is_idle(self) -> Bool { @is_sound() and @ledger.leaving is none }
 
 // The two differ at most in which of their rows have been written.
 spec fn Store.is_like(self, other: Store) -> Bool {
@@ -57,11 +60,7 @@ pub fn create(folder: Path, capacity: Capacity, seed: Int) {
 
 // Waits for the folder, and finishes any commit or withdrawal that was cut short.
 pub fn open(folder: Path, held: ProofOnly<Contents> = soundness.empty()) -> Store {
-  claim if succeeds { result.is_sound() }
-  claim if succeeds {
-    result.ledger.leaving is none and result.files.rows_held() == 0
-  }
-
+  claim if succeeds { result.is_idle() and result.files.rows_held() == 0 }
   claim before Files.commit(batch, _) { batch.rows_held() <= default_batch_rows + max_step_rows }
 
   lock = io.lock("{folder}/") catch io.Error { reason: :missing, .. } { fail Refusal.no_sample }
@@ -80,7 +79,7 @@ pub fn open(folder: Path, held: ProofOnly<Contents> = soundness.empty()) -> Stor
 //
 // This uses up the store, since a failure can leave what's in memory half changed.
 pub fn Store.apply(take self, batch_rows: BatchRows, next_event: fn() -> Event?) -> Ledger {
-  proved require @is_sound() and @files.rows_held() == 0
+  proved require @is_idle() and @files.rows_held() == 0
 
   // No event is applied on top of a full batch, and no commit is much more than one.
   claim before Store.offer(store, _) { store.files.rows_held() < batch_rows }
@@ -90,7 +89,7 @@ pub fn Store.apply(take self, batch_rows: BatchRows, next_event: fn() -> Event?)
   var store = take self
   before = copy store.ledger
   while next_event() is some(event) {
-    invariant store.is_sound()
+    invariant store.is_idle()
     invariant store.files.rows_held() <= batch_rows + max_step_rows
 
     store.commit_if_full(batch_rows)
@@ -106,10 +105,21 @@ pub fn Store.apply(take self, batch_rows: BatchRows, next_event: fn() -> Event?)
 
 // Visits the sample's trials in the order of their slots.
 pub fn Store.each_trial<E>(self, visit: fn(Trial) fails E) {
-  proved require @is_sound()
-  proved require @ledger.leaving is none  // A half-done withdrawal would still have trials here.
+  proved require @is_idle()  // A half-done withdrawal would still have trials here.
 
   @files.slots.each_row(slot => if slot is :trial(trial) { visit(trial) })
+}
+
+// What an export finds in the slots.
+pub proof fn export_is_right(store: Store) {
+  require store.is_idle() and store.files.are_faithful()
+
+  spec contents = store.files.contents()
+  claim contents.slots.count(slot => slot is :trial(_)) == store.ledger.counts.sampled
+  claim contents.slots.size <= store.ledger.counts.capacity
+  claim every slot in contents.slots {
+    if slot is :trial(trial) { not contents.has_withdrawn(trial.participant) }
+  }
 }
 
 fn Store.commit(edit self) {
@@ -129,8 +139,8 @@ fn Store.commit_if_full(edit self, batch_rows: BatchRows) {
 }
 
 fn Store.offer(edit self, take trial: Trial) {
-  proved require @is_sound()
-  claim if succeeds { @is_sound() }
+  proved require @is_idle()
+  claim if succeeds { @is_idle() }
 
   // Only the next trial is considered. A repeat changes nothing, and one that's early is refused.
   claim if (old trial).number != old @ledger.arrivals + 1 { identical(self, old self) }
@@ -162,6 +172,7 @@ fn Store.offer(edit self, take trial: Trial) {
   entry.trials += 1
   if @consider(trial) is some(slot) {
     placement = Placement { slot, previous: entry.last_placement }
+    proof soundness.chains_are_kept(@files.placements.rows, placement)
     entry.last_placement = Link { row: @files.placements.push(placement) }
   }
 
@@ -175,6 +186,22 @@ fn draw(seed: Int, number: TrialNumber, draws: Int) -> Int {
 
 // Returns the slot that the trial was put in, if it was sampled.
 fn Store.consider(edit self, take trial: Trial) -> Size? {
+  proved require if @files.are_faithful() { counts_agree(@ledger.counts, @files.slots.rows) }
+  claim identical(@files.participants, old @files.participants)
+  claim identical(@files.placements, old @files.placements)
+  claim @ledger == Ledger { ..old @ledger, counts: @ledger.counts, first_hole: @ledger.first_hole }
+  claim if succeeds and @files.are_faithful() {
+    (old self).files.are_faithful() and counts_agree(@ledger.counts, @files.slots.rows)
+  }
+
+  // The trial goes in that slot, and no other slot changes.
+  claim if succeeds and @files.are_faithful() {
+    (if result is some(slot) { @files.slots.rows.get(slot) == :trial(old trial) })
+      and every at, slot in @files.slots.rows {
+        result == at or (old @files.slots.rows).get(at) == slot
+      }
+  }
+
   slot = match @ledger.counts.arrive(draw(@ledger.seed, trial.number, @ledger.counts.draws())) {
     :skip => return none
     :append(_) => return @files.slots.push(:trial(trial))
@@ -201,9 +228,9 @@ fn Store.push_hole(edit self, slot: Size) {
 }
 
 fn Store.withdraw(edit self, participant: ParticipantId, batch_rows: BatchRows) {
-  proved require @is_sound() and @files.rows_held() < batch_rows
+  proved require @is_idle() and @files.rows_held() < batch_rows
   claim if succeeds {
-    @is_sound() and @files.rows_held() <= batch_rows + max_step_rows
+    @is_idle() and @files.rows_held() <= batch_rows + max_step_rows
   }
 
   claim before Files.commit(batch, _) { batch.rows_held() <= batch_rows + max_step_rows }
@@ -222,16 +249,16 @@ fn Store.finish_withdrawal(edit self, batch_rows: BatchRows) {
   proved require @is_sound()
   proved require @files.rows_held() <= batch_rows + 6  // which leaves room for a step
   claim if succeeds {
-    @is_sound() and @files.rows_held() <= batch_rows + max_step_rows
+    @is_idle() and @files.rows_held() <= batch_rows + max_step_rows
   }
 
   claim before Files.commit(batch, _) { batch.rows_held() <= batch_rows + max_step_rows }
-  claim if succeeds { @ledger.leaving is none }
 
   participant = @ledger.leaving else return
   var entry = @files.participants.get(participant)
   while entry.last_placement.row is some(row) {
-    invariant @is_sound()
+    invariant @is_sound() and @ledger.leaving == participant
+    invariant if @files.are_faithful() { entry == entry_in(@files.contents().nodes, participant) }
     invariant @files.rows_held() <= batch_rows + 8
 
     placement = @files.placements.get(row)
