@@ -29,6 +29,18 @@ pub type Refusal =
 
 // Other processes wait for the folder until this is dropped.
 pub type Store { pub readonly ledger: Ledger, files: Files, lock: io.Lock }
+  // A withdrawal is final.
+  claim every method {
+    if succeeds and @files.are_faithful() and (old self).files.participants.is_sound() {
+      every id: ParticipantId {
+        if (old self).entry(id).has_withdrawn { @entry(id).has_withdrawn }
+      }
+    }
+  }
+
+spec fn Store.entry(self, id: ParticipantId) -> Entry {
+  entry_in(@files.participants.nodes.rows, id)
+}
 
 pub spec fn Store.is_sound(self) -> Bool { @files.agree_with(@ledger) }
 
@@ -154,6 +166,24 @@ fn Store.offer(edit self, take trial: Trial) {
         == (old self).ledger.counts.population() + old @ledger.refused + 1
   }
 
+  // It's refused just if its participant has withdrawn, and otherwise it's counted as theirs.
+  claim if succeeds and @files.are_faithful() and (old trial).number == old @ledger.arrivals + 1 {
+    spec theirs = (old trial).participant
+    if (old self).entry(theirs).has_withdrawn {
+      @ledger.refused == old @ledger.refused + 1 and @files.slots.rows == old @files.slots.rows
+    } else {
+      @ledger.refused == old @ledger.refused
+        and @entry(theirs).trials == (old self).entry(theirs).trials + 1
+        and not @entry(theirs).has_withdrawn
+    }
+  }
+
+  claim if succeeds and @files.are_faithful() {
+    every id: ParticipantId {
+      id == (old trial).participant or @entry(id) == (old self).entry(id)
+    }
+  }
+
   claim @files.rows_held() <= (old self).files.rows_held() + max_step_rows
 
   if trial.number <= @ledger.arrivals { return }
@@ -227,6 +257,16 @@ fn Store.push_hole(edit self, slot: Size) {
   @ledger.counts.remove_sampled()
 }
 
+// Everyone else has the trials and the entry that they had, and no trial has arrived.
+spec fn Store.spares_others(self, before: Store, leaver: ParticipantId) -> Bool {
+  @ledger.arrivals == before.ledger.arrivals
+    and @files.slots.size == before.files.slots.size
+    and (every id: ParticipantId { id == leaver or @entry(id) == before.entry(id) })
+    and every at, slot in before.files.slots.rows {
+      if slot is :trial(trial) and trial.participant != leaver { @files.slots.rows.get(at) == slot }
+    }
+}
+
 fn Store.withdraw(edit self, participant: ParticipantId, batch_rows: BatchRows) {
   proved require @is_idle() and @files.rows_held() < batch_rows
   claim if succeeds {
@@ -234,6 +274,23 @@ fn Store.withdraw(edit self, participant: ParticipantId, batch_rows: BatchRows) 
   }
 
   claim before Files.commit(batch, _) { batch.rows_held() <= batch_rows + max_step_rows }
+
+  // No trial of theirs is left in any slot, and nobody else loses one.
+  claim if succeeds and @files.are_faithful() {
+    @entry(participant).has_withdrawn
+      and @spares_others(old self, participant)
+      and every slot in @files.slots.rows {
+        if slot is :trial(trial) { trial.participant != participant }
+      }
+  }
+
+  // The population loses just the trials that were counted as theirs.
+  claim if succeeds and @files.are_faithful() {
+    spec theirs = (old self).entry(participant)
+    @ledger.counts.population()
+      == (old self).ledger.counts.population()
+        - if theirs.has_withdrawn { 0 } else { theirs.trials }
+  }
 
   entry = @files.participants.get(participant)
   if entry.has_withdrawn { return }
@@ -253,12 +310,27 @@ fn Store.finish_withdrawal(edit self, batch_rows: BatchRows) {
   }
 
   claim before Files.commit(batch, _) { batch.rows_held() <= batch_rows + max_step_rows }
+  claim if succeeds and @files.are_faithful() { (old self).files.are_faithful() }
+  claim if succeeds and @files.are_faithful() and old @ledger.leaving is some(leaver) {
+    @spares_others(old self, leaver)
+      and @entry(leaver).has_withdrawn == (old self).entry(leaver).has_withdrawn
+      and @ledger.counts.population()
+        == (old self).ledger.counts.population() - (old self).entry(leaver).trials
+  }
 
   participant = @ledger.leaving else return
   var entry = @files.participants.get(participant)
   while entry.last_placement.row is some(row) {
     invariant @is_sound() and @ledger.leaving == participant
-    invariant if @files.are_faithful() { entry == entry_in(@files.contents().nodes, participant) }
+    invariant if @files.are_faithful() { entry == @entry(participant) }
+    invariant if @files.are_faithful() {
+      (old self).files.are_faithful()
+        and @spares_others(old self, participant)
+        and entry.has_withdrawn == (old self).entry(participant).has_withdrawn
+        and @ledger.counts.population() - entry.trials
+          == (old self).ledger.counts.population() - (old self).entry(participant).trials
+    }
+
     invariant @files.rows_held() <= batch_rows + 8
 
     placement = @files.placements.get(row)
