@@ -141,6 +141,10 @@ pub fn Files.commit(edit self, ledger: Ledger) {
   proved require @agree_with(ledger)  // Nothing unsound is ever saved.
   claim if succeeds { @rows_held() == 0 and @agree_with(ledger) }
 
+  claim if succeeds {
+    any state.save(_, saved) returned _ { saved.ledger == ledger }
+  }
+
   // Where a commit falls makes no difference to the rows.
   claim identical(@contents(), (old self).contents())
     and @are_faithful() == (old self).are_faithful()

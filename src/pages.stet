@@ -89,6 +89,9 @@ fn pages_for<R: Row>(rows: Size) -> Int { 1 + rows.ceil_div(rows_per_page<R>()) 
 // Empties the file, and gives it room for this many rows. The zeros are really written, since a
 // block whose first sync fails can stay lost even when it's written again.
 pub fn reserve<R: Row>(file: io.File, rows: Size) {
+  claim if succeeds { io.File.sync returned _ }
+  claim before io.File.write_at(_, _, bytes) { bytes.size <= 1 << 20 }
+
   file.resize(0)
   count = pages_for<R>(rows)
   if Disk.free_space(file.handle) is :ok(free) and free / page_bytes < count {
@@ -222,6 +225,7 @@ fn run_end<R: Row>(indexes: [Size], from: Size) -> Size {
 pub fn Table.write(self, patch: Patch, commit: Size) {
   claim if succeeds { io.File.sync returned _ }
   claim before io.File.write_at(_, _, _) { io.File.sync never called }
+  claim before io.File.write_at(_, _, bytes) { bytes.size <= 1 << 20 }
 
   var buffer = List.filled(max_run_pages * page_bytes, u8(0)), from = 0
   while from < patch.indexes.size {
@@ -246,6 +250,8 @@ pub fn Table.write(self, patch: Patch, commit: Size) {
 // Visits every row in order, reading a run of pages at a time.
 pub fn Table.each_row<R, E>(self, visit: fn(R) fails E) {
   require @staged.is_empty()
+
+  claim before io.File.read_at(_, _, into) { into.size <= 1 << 20 } except [visit]
 
   var buffer = List.filled(max_run_pages * page_bytes, u8(0)), first = 0
   while first < @size {

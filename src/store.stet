@@ -93,6 +93,13 @@ pub fn open(folder: Path, held: ProofOnly<Contents> = soundness.empty()) -> Stor
 pub fn Store.apply(take self, batch_rows: BatchRows, next_event: fn() -> Event?) -> Ledger {
   proved require @is_idle() and @files.rows_held() == 0
 
+  // What's reported is what was there already, or else what a commit has saved.
+  claim if succeeds {
+    result == (old self).ledger or any Files.commit(_, saved) returned _ { saved == result }
+  }
+
+  claim if succeeds { Files.commit never failed }
+
   // No event is applied on top of a full batch, and no commit is much more than one.
   claim before Store.offer(store, _) { store.files.rows_held() < batch_rows }
   claim before Store.withdraw(store, _, _) { store.files.rows_held() < batch_rows }
@@ -138,6 +145,9 @@ fn Store.commit(edit self) {
   proved require @is_sound()
   claim if succeeds { @is_sound() and @files.rows_held() == 0 }
   claim @is_like(old self)
+  claim if succeeds {
+    any Files.commit(_, saved) returned _ { saved == @ledger }
+  }
 
   @files.commit(@ledger)
 }
@@ -146,6 +156,7 @@ fn Store.commit_if_full(edit self, batch_rows: BatchRows) {
   proved require @is_sound()
   claim if succeeds { @is_sound() and @files.rows_held() < batch_rows }
   claim @is_like(old self)
+  claim if succeeds { Files.commit never failed }
 
   if @files.rows_in_memory() >= batch_rows { @commit() }
 }
@@ -274,6 +285,7 @@ fn Store.withdraw(edit self, participant: ParticipantId, batch_rows: BatchRows) 
   }
 
   claim before Files.commit(batch, _) { batch.rows_held() <= batch_rows + max_step_rows }
+  claim if succeeds { Files.commit never failed }
 
   // No trial of theirs is left in any slot, and nobody else loses one.
   claim if succeeds and @files.are_faithful() {
@@ -310,6 +322,7 @@ fn Store.finish_withdrawal(edit self, batch_rows: BatchRows) {
   }
 
   claim before Files.commit(batch, _) { batch.rows_held() <= batch_rows + max_step_rows }
+  claim if succeeds { Files.commit never failed }
   claim if succeeds and @files.are_faithful() { (old self).files.are_faithful() }
   claim if succeeds and @files.are_faithful() and old @ledger.leaving is some(leaver) {
     @spares_others(old self, leaver)
@@ -331,7 +344,7 @@ fn Store.finish_withdrawal(edit self, batch_rows: BatchRows) {
           == (old self).ledger.counts.population() - (old self).entry(participant).trials
     }
 
-    invariant @files.rows_held() <= batch_rows + 8
+    invariant @files.rows_held() <= batch_rows + 8 and not Files.commit failed _
 
     placement = @files.placements.get(row)
     if @files.slots.get(placement.slot) is :trial(trial) and trial.participant == participant {
