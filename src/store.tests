@@ -80,6 +80,56 @@ fn history(seed: Int, length: Int) -> List<Event> {
   events
 }
 
+// Reads the real files, which the proofs take on trust, and compares them with the events so far.
+fn expect_sound_files(events: [Event]) {
+  var store = open("s"), rows = List<slots.Slot>()
+  store.files.slots.each_row(slot => rows.push(slot))
+  counts = store.ledger.counts
+  expect rows.count(slot => slot is :trial(_)) == counts.sampled
+  expect rows.count(slot => slot is :hole(_)) == counts.holes
+
+  var link = store.ledger.first_hole
+  for _ in 0..counts.holes {
+    :hole(next) = rows[link.row else panic("a hole isn't linked")] else panic("it isn't a hole")
+    link = next
+  }
+
+  expect link.row is none
+
+  var remaining = Map<Int, Int>(), withdrawn = Set<Int>()
+  for event in events {
+    match event {
+      :trial(arrival) => if not withdrawn.has(arrival.participant) {
+        remaining.increment(arrival.participant)
+      }
+      :withdrawal(participant) => {
+        withdrawn.add(participant)
+        remaining[participant] = 0
+      }
+    }
+  }
+
+  expect counts.population() == remaining.values().sum()
+  expect store.files.participants.nodes.size == remaining.size
+
+  var placed = Set<(Int, Int)>()
+  for participant, trials in remaining {
+    entry = store.files.participants.get(participant)
+    expect (entry.trials, entry.has_withdrawn) == (trials, withdrawn.has(participant))
+
+    link = entry.last_placement
+    while link.row is some(row) {
+      placement = store.files.placements.get(row)
+      placed.add((participant, placement.slot))
+      link = placement.previous
+    }
+  }
+
+  for at, slot in rows {
+    if slot is :trial(sampled) { expect placed.has((sampled.participant, at)) }
+  }
+}
+
 type Small = Int where 1 <= it <= 40
 
 test "the sample is the model's, whatever the batch" (
@@ -97,6 +147,7 @@ test "the sample is the model's, whatever the batch" (
   expect sampled == model_sample(capacity, seed, events)
   expect sampled.size == ledger.counts.sampled <= capacity
   expect sampled.all(each => not events.has(:withdrawal(each.participant)))
+  expect_sound_files(events)
 }
 
 test "a withdrawal is final, and later arrivals make up for it" {
@@ -166,6 +217,7 @@ test "a withdrawal of several batches is all or nothing, wherever the power fail
 
   found = sample("s")
   expect found == after or (found == before and not is_done)
+  expect_sound_files(if found == after { events + [Event.withdrawal(1)] } else { events })
 
   // The arrivals that make up for it are the same too, and no file has a withdrawn trial.
   later = [Event.withdrawal(1)] + List.filled_by(9, at => trial(at + 13, 2))
@@ -262,10 +314,35 @@ test "a feed that's partly saved goes on to the same sample, wherever the power 
   saved = saved_events()
   expect taken - 8 <= saved <= taken
   expect sample("s") == model_sample(6, 1, events[..saved])
+  expect_sound_files(events[..saved])
 
   ledger = apply("s", events[saved..])
   expect (ledger.arrivals, ledger.refused, ledger.counts.population()) == (16, 2, 11)
   expect sample("s") == model_sample(6, 1, events)
+}
+
+test "a commit that adds a page to each file is whole or not at all, wherever the power fails" {
+  // A page has 32 slots, 64 participants or 204 placements.
+  earlier = List.filled_by(190, at => trial(at + 1, at % 60))
+  later = List.filled_by(30, at => trial(at + 191, 50 + at)) + [Event.withdrawal(55)]
+  create("s", 230, 1)
+  _ = apply("s", earlier)
+
+  changes = each(0..=30)
+  Disk.power_loss_after = changes
+  is_done = {
+    _ = apply("s", later)
+    true
+  } catch io.Error(_) {
+    false
+  }
+
+  expect is_done or changes < 30  // So every change has had its turn.
+  Disk.restart(each(0..3))
+
+  events = if is_done or saved_events() > 190 { earlier + later } else { earlier }
+  expect sample("s") == model_sample(230, 1, events)
+  expect_sound_files(events)
 }
 
 // pairing.tests shows that fair draws give a fair sample, and this that the real draws are fair. It
