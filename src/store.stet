@@ -19,7 +19,7 @@ pub type Event = trial(Trial) | withdrawal(ParticipantId)
 pub type BatchRows = Int where it >= 1
 pub const default_batch_rows = 1 << 18
 
-// A batch is only looked at between steps, and one step stages no more than this.
+// A batch is only measured between steps, so it can run over, but by no more than this.
 const max_step_rows = 12
 
 pub type Refusal =
@@ -71,6 +71,7 @@ pub fn create(folder: Path, capacity: Capacity, seed: Int) {
 }
 
 // Waits for the folder, and finishes any commit or withdrawal that was cut short.
+// `held` is only for proofs, as in `files.open`.
 pub fn open(folder: Path, held: ProofOnly<Contents> = soundness.empty()) -> Store {
   claim if succeeds { result.is_idle() and result.files.rows_held() == 0 }
   claim before Files.commit(batch, _) { batch.rows_held() <= default_batch_rows + max_step_rows }
@@ -109,7 +110,6 @@ pub fn Store.apply(take self, batch_rows: BatchRows, next_event: fn() -> Event?)
   before = copy store.ledger
   while next_event() is some(event) {
     invariant store.is_idle()
-    invariant store.files.rows_held() <= batch_rows + max_step_rows
 
     store.commit_if_full(batch_rows)
     match take event {
@@ -145,6 +145,7 @@ fn Store.commit(edit self) {
   proved require @is_sound()
   claim if succeeds { @is_sound() and @files.rows_held() == 0 }
   claim @is_like(old self)
+
   claim if succeeds {
     any Files.commit(_, saved) returned _ { saved == @ledger }
   }
@@ -218,6 +219,17 @@ fn Store.offer(edit self, take trial: Trial) {
   }
 
   @files.participants.set(participant, entry)
+
+  spec now = @files.contents()
+
+  // `is_sound` is quicker to prove a part at a time. The new trial's number is the highest.
+  prove if @files.are_faithful() { soundness.has_no_repeat(now.slots, @ledger.arrivals) }
+
+  // The new trial's participant hasn't withdrawn.
+  prove if @files.are_faithful() { soundness.has_none_withdrawn(now, none) }
+
+  // Its placement heads their chain.
+  prove if @files.are_faithful() { soundness.is_indexed(now) }
 }
 
 fn draw(seed: Int, number: TrialNumber, draws: Int) -> Int {

@@ -18,22 +18,7 @@ spec fn has_same_shape(before: [Node], after: [Node]) -> Bool {
 proof fn entries_move_no_row(before: [Node], after: [Node]) {
   require has_same_shape(before, after)
 
-  claim every id: ParticipantId { row_in(after, id) == row_in(before, id) } by {
-    same_search(before, after, id, 0, id)
-  }
-}
-
-proof fn same_search(before: [Node], after: [Node], id: Int, row: Int, bits: ParticipantId) {
-  require has_same_shape(before, after)
-  decreases max(before.size - row, 0)
-
-  claim search(after, id, row, bits) == search(before, id, row, bits)
-
-  if before.get(row) is some(node)
-      and node.children[bits & 3].row is some(child)
-      and row < child < before.size {
-    same_search(before, after, id, child, bits >> 2)
-  }
+  claim every id: ParticipantId { row_in(after, id) == row_in(before, id) }
 }
 
 // `after` has a new last row for `added`, which hangs from a branch that was empty.
@@ -65,7 +50,6 @@ proof fn leaf_is_found(before: [Node], after: [Node], added: ParticipantId) {
   claim row_in(after, added) == before.size and has_added(before, after)
 
   at = search(before, added, 0, added)
-  leaf_search(before, after, added, at, added, 0, added)
   prove every id: ParticipantId {
     row_in(after, id) == if id == added { before.size } else { row_in(before, id) }
   } by {
