@@ -26,6 +26,7 @@ None.
   `--withdraw-every` suggests.
 - `--active` and `--withdraw-every` decide the events and aren't saved, so a feed that's run again needs
   the same ones. `--batch` never changes the sample.
+- A feed that's killed keeps each batch that it had committed, so it loses no more than the last.
 - A feed whose `--until` has been reached already does nothing, and succeeds.
 - `init` with the same size and seed leaves an existing sample as it is. With others it fails, as it
   does if the folder has a sample's files but has lost its `state`.
