@@ -186,6 +186,25 @@ test "creating a sample again keeps it, and another size or seed is refused" {
   expect sample("s").size == 1
 }
 
+test "a feed keeps to its own sample when another takes the folder's name" {
+  create("s", 4, 1)
+  var taken = 0
+  _ = open("s").apply(3, () => {
+    if taken == 5 {
+      io.rename("s", "old")
+      create("s", 2, 9)
+      _ = apply("s", [trial(1, 7)])
+    }
+
+    if taken == 10 { return none }
+    taken += 1
+    trial(taken, 1)
+  })
+
+  expect sample("old") == model_sample(4, 1, List.filled_by(10, at => trial(at + 1, 1)))
+  expect sample("s") == model_sample(2, 9, [trial(1, 7)])
+}
+
 test "the sample file has its full size from the start" {
   create("s", 33, 1)
   expect Fs.files["s/sample.pages"].size == 3 * 4096
