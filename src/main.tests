@@ -1,7 +1,8 @@
 // These tests run the real main on a simulated machine.
+import sim
 import server/scenarios {
-  CommandResult, check_all_or_nothing, check_concurrent, count_files_containing, power_loss,
-  read_file, read_file_bytes, remove_file, run_command, write_file,
+  CommandResult, check_all_or_nothing, check_concurrent, count_files_containing, main_host,
+  power_loss, read_file, read_file_bytes, remove_file, run_command, write_file,
 }
 import ./slots
 
@@ -239,6 +240,39 @@ test "two commands at once act as if one ran after the other" {
 
 test "of two inits at once, one is refused" {
   with_tool(() => check_concurrent("init s --size 3", "init s --size 4", reads: ["status s"]))
+}
+
+fn report_of(folder: Str) -> Text { output_of("status {folder}") + output_of("export {folder}") }
+
+test "whenever two samples swap names, a command acts on one of them and leaves the other alone" {
+  (verb, options) = each(("feed", "--until 9 --active 1 --batch 9"), ("withdraw", "1"))
+  operation = each(1..=100)
+  with_tool(() => {
+    for (folder, size) in [("a", 7), ("b", 3), ("done_a", 7), ("done_b", 3)] {
+      _ = output_of("init {folder} --size {size}")
+      _ = output_of("feed {folder} --until 2 --active 1")
+    }
+
+    (old_a, old_b) = (report_of("a"), report_of("b"))
+    for folder in ["done_a", "done_b"] { _ = output_of("{verb} {folder} {options}") }
+
+    (_, swap) = sim.pause_at_file_operation(
+      operation,
+      1m,
+      () => output_of("{verb} a {options}"),
+      _ => main_host().run_function(() => {
+        io.rename("a", "spare")
+        io.rename("b", "a")
+        io.rename("spare", "b")
+      }),
+    )
+
+    if swap is none { return }
+    expect operation < 100  // So every operation has had its turn.
+
+    found = (report_of("b"), report_of("a"))
+    expect found == (report_of("done_a"), old_b) or found == (old_a, report_of("done_b"))
+  })
 }
 
 // A trial that was fed, and whoever withdrew just before it arrived.
