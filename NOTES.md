@@ -32,6 +32,8 @@ None.
   does if the folder has a sample's files but has lost its `state`.
 - Commands on one folder take turns, so a withdrawal waits for a feed or an export that's running. Any
   of them may have to finish a commit, so all of them need to be able to write there.
+- A command keeps to the folder that DIR named when it started, even if that's renamed meanwhile. The
+  files in it can't be symbolic links.
 - An export is in the order of the slots. One that's printed can stop partway if it meets damage, and
   then exits with 1. `--out` can't be inside the sample's folder.
 - Erasing means overwriting in the files. What the file system keeps in freed blocks is out of reach.

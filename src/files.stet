@@ -7,8 +7,9 @@ import ./slots { Slot }
 import ./soundness { Contents, is_sound }
 import ./state { Ledger, State }
 
+// The folder is held open, since its path could lead to another sample by the next commit.
 pub type Files {
-  folder: Path,
+  folder: io.Folder,
   last_commit: Size,
   pub slots: Table<Slot>,
   pub participants: Participants,
@@ -31,18 +32,18 @@ pub spec fn Files.agree_with(self, ledger: Ledger) -> Bool {
 }
 
 // Makes the files of an empty sample. It only exists once the last of them, the state, is saved.
-pub fn create(folder: Path, ledger: Ledger) {
+pub fn create(take folder: io.Folder, ledger: Ledger) {
   proved require is_sound(ledger, soundness.empty())
 
-  create_table<Slot>("{folder}/sample.pages", ledger.counts.capacity)
-  create_table<Node>("{folder}/participants.pages", 0)
-  create_table<Placement>("{folder}/placements.pages", 0)
+  create_table<Slot>(folder, "sample.pages", ledger.counts.capacity)
+  create_table<Node>(folder, "participants.pages", 0)
+  create_table<Placement>(folder, "placements.pages", 0)
   _ = open(folder, State { ledger })
 }
 
 // A file that an interrupted `create` left has no stamp, since those are written after the state.
-fn create_table<R: pages.Row>(path: Path, room: Size) {
-  file = io.open_to_write(path)
+fn create_table<R: pages.Row>(folder: io.Folder, name: Str, room: Size) {
+  file = folder.open_to_write(name)
   if pages.read_stamp(file) is not none {
     fail Damaged { file: file.name, problem: "its state file is missing" }
   }
@@ -63,7 +64,8 @@ fn belongs_with(stamp: Size?, saved: State) -> Bool {
 }
 
 fn open_table<R: pages.Row>(
-  path: Path,
+  folder: io.Folder,
+  name: Str,
   saved: State,
   size: Size,
   rows: ProofOnly<List<R>>,
@@ -72,7 +74,7 @@ fn open_table<R: pages.Row>(
     any pages.read_stamp(_) returned stamp { belongs_with(stamp, saved) }
   }
 
-  file = io.open_to_write(path, create: false)
+  file = folder.open_to_write(name, create: false)
   if not belongs_with(pages.read_stamp(file), saved) {
     fail Damaged { file: file.name, problem: "it isn't from the same commit as the state file" }
   }
@@ -84,7 +86,11 @@ fn open_table<R: pages.Row>(
 //
 // `held` stands for what the tables hold once that's done. It's never worked out, and the proofs
 // are for any value of it, so no caller has to pass one.
-pub fn open(folder: Path, saved: State, held: ProofOnly<Contents> = soundness.empty()) -> Files {
+pub fn open(
+  take folder: io.Folder,
+  saved: State,
+  held: ProofOnly<Contents> = soundness.empty(),
+) -> Files {
   claim if succeeds { result.rows_held() == 0 and result.agree_with(saved.ledger) }
   claim if succeeds
       and is_sound(saved.ledger, held)
@@ -95,28 +101,31 @@ pub fn open(folder: Path, saved: State, held: ProofOnly<Contents> = soundness.em
   }
 
   nodes = open_table<Node>(
-    "{folder}/participants.pages",
+    folder,
+    "participants.pages",
     saved,
     saved.participants.size,
     proof_only(held.nodes),
   )
   opened = Files {
-    folder,
     last_commit: saved.commit,
     slots: open_table<Slot>(
-      "{folder}/sample.pages",
+      folder,
+      "sample.pages",
       saved,
       saved.slots.size,
       proof_only(held.slots),
     ),
     participants: Participants.new(nodes),
     placements: open_table<Placement>(
-      "{folder}/placements.pages",
+      folder,
+      "placements.pages",
       saved,
       saved.placements.size,
       proof_only(held.placements),
     ),
     began_sound: proof_only(is_sound(saved.ledger, held)),
+    folder,
   }
 
   if saved.is_pending { opened.publish(saved) }

@@ -5,16 +5,17 @@ with Fs, Disk, FileInfo, FileControl = FakeDisk.new()
 
 const table_names: List<Text> = ["sample.pages", "participants.pages", "placements.pages"]
 
-fn saved_state() -> State { state.load("s") else panic("it was created") }
+fn folder() -> io.Folder { io.Folder.open_or_create("s") }
+
+fn saved_state() -> State { state.load(folder()) else panic("it was created") }
 
 // Makes a sample with five commits, and returns what its folder held after each, from the first.
 fn five_commits() -> List<Map<Text, List<u8>>> {
   ledger = Ledger { seed: 1, counts: pairing.Counts.new(3) }
-  io.make_folders("s")
-  create("s", ledger)
+  create(folder(), ledger)
   var backups: List<Map<Text, List<u8>>> = [Fs.files]
   for _ in 2..=5 {
-    var opened = open("s", saved_state())
+    var opened = open(folder(), saved_state())
     opened.commit(ledger)
     backups.push(Fs.files)
   }
@@ -28,17 +29,17 @@ test "a file has to be from the state's commit, or from the one before if that's
   for path, contents in backups[3] { Fs.write_file(path, contents) }
   Fs.write_file("s/{name}", backups[stamp - 1]["s/{name}"])
   saved = State { ..saved_state(), is_pending }
-  state.save("s", saved)
+  state.save(folder(), saved)
   expect saved.commit == 4
 
   if stamp == 4 or (stamp == 3 and is_pending) {
-    expect open("s", saved) succeeds
+    expect open(folder(), saved) succeeds
     expect Fs.files == backups[3]
   } else {
     // Nothing may be written, since a new stamp would let the file pass the next time.
     before = copy Fs.files
     problem = "it isn't from the same commit as the state file"
-    expect open("s", saved) fails Damaged { file: "s/{name}", problem }
+    expect open(folder(), saved) fails Damaged { file: "s/{name}", problem }
     expect Fs.files == before
   }
 }
@@ -52,9 +53,9 @@ test "a torn stamp is only written again while a commit is pending" {
 
   saved = State { ..saved_state(), is_pending }
   if is_pending {
-    expect open("s", saved) succeeds
+    expect open(folder(), saved) succeeds
     expect Fs.files == latest
   } else {
-    expect open("s", saved) fails Damaged { .. }
+    expect open(folder(), saved) fails Damaged { .. }
   }
 }

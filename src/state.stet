@@ -57,17 +57,17 @@ fn decode(encoded: [u8]) -> State? {
 }
 
 // The state is durable when this returns.
-pub fn save(folder: Path, state: State) {
-  claim if succeeds { io.save(durable: true) returned _ }
+pub fn save(folder: io.Folder, state: State) {
+  claim if succeeds { io.Folder.save(durable: true) returned _ }
 
-  io.save("{folder}/state", encode(state))
+  folder.save("state", encode(state))
 }
 
 // Returns none if the folder has no state file.
-pub fn load(folder: Path) -> State? {
-  path: Path = "{folder}/state"
-  encoded = io.read(path) catch io.Error { reason: :missing, .. } { return none }
-  decode(encoded) else fail Damaged { file: path.display(), problem: "it can't be decoded" }
+pub fn load(folder: io.Folder) -> State? {
+  encoded = folder.read("state") catch io.Error { reason: :missing, .. } { return none }
+  decode(encoded)
+    else fail Damaged { file: folder.name_of("state"), problem: "it can't be decoded" }
 }
 
 test "a state reads back as it was saved" (state: State) { expect decode(encode(state)) == state }

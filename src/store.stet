@@ -55,9 +55,9 @@ spec fn Store.is_like(self, other: Store) -> Bool {
 }
 
 // Makes an empty sample. If the same one is there already, it's left as it is.
-pub fn create(folder: Path, capacity: Capacity, seed: Int) {
-  io.make_folders(folder)
-  _lock = io.lock("{folder}/")
+pub fn create(path: Path, capacity: Capacity, seed: Int) {
+  folder = io.Folder.open_or_create(path)
+  _lock = folder.lock()
   if state.load(folder) is some(saved) {
     if saved.ledger.counts.capacity != capacity or saved.ledger.seed != seed {
       fail Refusal.other_sample(saved.ledger.counts.capacity, saved.ledger.seed)
@@ -72,11 +72,15 @@ pub fn create(folder: Path, capacity: Capacity, seed: Int) {
 
 // Waits for the folder, and finishes any commit or withdrawal that was cut short.
 // `held` is only for proofs, as in `files.open`.
-pub fn open(folder: Path, held: ProofOnly<Contents> = soundness.empty()) -> Store {
+pub fn open(path: Path, held: ProofOnly<Contents> = soundness.empty()) -> Store {
   claim if succeeds { result.is_idle() and result.files.rows_held() == 0 }
   claim before Files.commit(batch, _) { batch.rows_held() <= default_batch_rows + max_step_rows }
 
-  lock = io.lock("{folder}/") catch io.Error { reason: :missing, .. } { fail Refusal.no_sample }
+  folder = io.Folder.open_to_edit(path) catch io.Error { reason: :missing, .. } {
+    fail Refusal.no_sample
+  }
+
+  lock = folder.lock()
   saved = state.load(folder) else fail Refusal.no_sample
   var store = Store { ledger: saved.ledger, files: files.open(folder, saved, held), lock }
   if store.ledger.leaving is not none {

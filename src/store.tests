@@ -307,7 +307,7 @@ test "whatever the events, a batch of them is saved before more are taken" {
 }
 
 fn saved_events() -> Int {
-  saved = state.load("s") else panic("it was created")
+  saved = state.load(io.Folder.open_to_read("s")) else panic("it was created")
   saved.ledger.arrivals + saved.ledger.withdrawals
 }
 
