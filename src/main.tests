@@ -161,6 +161,14 @@ test "init doesn't overwrite a sample that has lost its state file" {
   })
 }
 
+test "init doesn't overwrite a document that has one of its files' names" {
+  with_tool(() => {
+    write_file("s/sample.pages", "my thesis")
+    expect run_command("init s --size 3") == failure("s/sample.pages: it already exists")
+    expect read_file("s/sample.pages") == "my thesis"
+  })
+}
+
 test "whatever fails, init makes a whole sample or none" {
   with_tool(() => check_all_or_nothing("init s --size 3", reads: ["status s", "export s"]))
 }
