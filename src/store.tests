@@ -186,6 +186,21 @@ test "creating a sample again keeps it, and another size or seed is refused" {
   expect sample("s").size == 1
 }
 
+test "creating a sample overwrites nothing but zeros" (ending: List<u8>) {
+  path = each("s/sample.pages", "s/participants.pages", "s/placements.pages", "s/state")
+  contents = List.filled(each(0, 4096, 100_000), u8(0)) + ending
+  Fs.write_file(path, contents)
+
+  if path != "s/state" and ending.all(byte => byte == 0) {
+    create("s", 4, 1)
+    expect sample("s") == []
+  } else {
+    before = copy Fs.files
+    expect create("s", 4, 1) fails
+    expect Fs.files == before
+  }
+}
+
 test "a feed keeps to its own sample when another takes the folder's name" {
   create("s", 4, 1)
   var taken = 0
