@@ -29,7 +29,7 @@ None.
 - A feed that's killed keeps each batch that it had committed, so it loses no more than the last.
 - A feed whose `--until` has been reached already does nothing, and succeeds.
 - `init` with the same size and seed leaves an existing sample as it is. With others it fails, as it
-  does if the folder has a sample's files but has lost its `state`.
+  does if the folder has a sample's files but has lost its `state`, or has anything else by their names.
 - Commands on one folder take turns, so a withdrawal waits for a feed or an export that's running. Any
   of them may have to finish a commit, so all of them need to be able to write there.
 - A command keeps to the folder that DIR named when it started, even if that's renamed meanwhile. The

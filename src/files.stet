@@ -7,6 +7,8 @@ import ./slots { Slot }
 import ./soundness { Contents, is_sound }
 import ./state { Ledger, State }
 
+const table_names: List<Text> = ["sample.pages", "participants.pages", "placements.pages"]
+
 // The folder is held open, since its path could lead to another sample by the next commit.
 pub type Files {
   folder: io.Folder,
@@ -35,20 +37,22 @@ pub spec fn Files.agree_with(self, ledger: Ledger) -> Bool {
 pub fn create(take folder: io.Folder, ledger: Ledger) {
   proved require is_sound(ledger, soundness.empty())
 
-  create_table<Slot>(folder, "sample.pages", ledger.counts.capacity)
-  create_table<Node>(folder, "participants.pages", 0)
-  create_table<Placement>(folder, "placements.pages", 0)
+  for name in table_names { refuse_if_used(folder, name) }
+
+  pages.reserve<Slot>(folder.open_to_write("sample.pages"), ledger.counts.capacity)
+  pages.reserve<Node>(folder.open_to_write("participants.pages"), 0)
+  pages.reserve<Placement>(folder.open_to_write("placements.pages"), 0)
   _ = open(folder, State { ledger })
 }
 
-// A file that an interrupted `create` left has no stamp, since those are written after the state.
-fn create_table<R: pages.Row>(folder: io.Folder, name: Str, room: Size) {
-  file = folder.open_to_write(name)
+// An interrupted `create` leaves only zeros, since even the stamps are written after the state.
+fn refuse_if_used(folder: io.Folder, name: Str) {
+  file = folder.open(name) catch io.Error { reason: :missing, .. } { return }
   if pages.read_stamp(file) is not none {
     fail Damaged { file: file.name, problem: "its state file is missing" }
   }
 
-  pages.reserve<R>(file, room)
+  file.read_with(chunk => if chunk.any(byte => byte != 0) { fail file.error(:exists) })
 }
 
 // A pending commit may have stamped a file or not, or have been cut short while it did.

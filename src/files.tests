@@ -3,8 +3,6 @@ import ./pairing
 
 with Fs, Disk, FileInfo, FileControl = FakeDisk.new()
 
-const table_names: List<Text> = ["sample.pages", "participants.pages", "placements.pages"]
-
 fn folder() -> io.Folder { io.Folder.open_or_create("s") }
 
 fn saved_state() -> State { state.load(folder()) else panic("it was created") }
