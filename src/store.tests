@@ -284,6 +284,54 @@ test "a file from before a withdrawal is refused, wherever a later commit was cu
   expect sample("s") fails pages.Damaged { .. }
 }
 
+test "a file from a copy that went its own way can't bring withdrawn trials back" {
+  create("s", 8, 1)
+  _ = apply("s", [trial(1, 1)])
+  backup = copy Fs.files
+  _ = apply("s", [trial(2, 1)])
+  later_backup = copy Fs.files["s/sample.pages"]
+
+  for path, contents in backup { Fs.write_file(path, contents) }
+  _ = apply("s", [:withdrawal(1)])
+  Fs.write_file("s/sample.pages", later_backup)
+  expect sample("s") fails pages.Damaged { .. }
+}
+
+// Leaves the state as it is if a command is killed just before it clears the journal.
+fn reopen_last_commit() {
+  folder = io.Folder.open_to_edit("s")
+  saved = state.load(folder) else panic("it was created")
+  state.save(folder, state.State { ..saved, is_pending: true })
+}
+
+test "an old file with a damaged stamp doesn't pass for one that was cut short" {
+  create("s", 8, 1)
+  _ = apply("s", [trial(1, 1)])
+  var backup = copy Fs.files["s/sample.pages"]
+  _ = apply("s", [:withdrawal(1)])
+  _ = apply("s", [:withdrawal(2)])
+  reopen_last_commit()
+
+  backup[0] ^= 1
+  Fs.write_file("s/sample.pages", backup)
+  expect sample("s") fails pages.Damaged { .. }
+}
+
+test "a file that's put back during a command isn't stamped as new" {
+  create("s", 8, 1)
+  _ = apply("s", [trial(1, 1), trial(2, 1)])
+  backup = copy Fs.files["s/sample.pages"]
+  _ = apply("s", [:withdrawal(1)])
+
+  var event: Event? = :withdrawal(2)
+  expect open("s").apply(7, () => {
+    io.open_to_write("s/sample.pages").write_at(0, backup)
+    event.take()
+  }) fails pages.Damaged { .. }
+
+  expect sample("s") fails pages.Damaged { .. }
+}
+
 test "a withdrawal stages no more than a batch at a time" {
   create("s", 60, 1)
   _ = apply("s", List.filled_by(60, at => trial(at + 1, 1)))
