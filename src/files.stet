@@ -5,6 +5,7 @@ import ./participants { Node, Participants }
 import ./placements { Placement }
 import ./slots { Slot }
 import ./soundness { Contents, is_sound }
+import ./stamps { Stamp }
 import ./state { Ledger, State }
 
 const table_names: List<Text> = ["sample.pages", "participants.pages", "placements.pages"]
@@ -12,7 +13,7 @@ const table_names: List<Text> = ["sample.pages", "participants.pages", "placemen
 // The folder is held open, since its path could lead to another sample by the next commit.
 pub type Files {
   folder: io.Folder,
-  last_commit: Size,
+  stamp: Stamp,
   pub slots: Table<Slot>,
   pub participants: Participants,
   pub placements: Table<Placement>,
@@ -42,29 +43,18 @@ pub fn create(take folder: io.Folder, ledger: Ledger) {
   pages.reserve<Slot>(folder.open_to_write("sample.pages"), ledger.counts.capacity)
   pages.reserve<Node>(folder.open_to_write("participants.pages"), 0)
   pages.reserve<Placement>(folder.open_to_write("placements.pages"), 0)
-  _ = open(folder, State { ledger })
+  first = Stamp {}.next()
+  _ = open(folder, State { commit: first.commit, marks: first.marks, ledger })
 }
 
 // An interrupted `create` leaves only zeros, since even the stamps are written after the state.
 fn refuse_if_used(folder: io.Folder, name: Str) {
   file = folder.open(name) catch io.Error { reason: :missing, .. } { return }
-  if pages.read_stamp(file) is not none {
+  if pages.read_stamp(file).commit is not none {
     fail Damaged { file: file.name, problem: "its state file is missing" }
   }
 
   file.read_with(chunk => if chunk.any(byte => byte != 0) { fail file.error(:exists) })
-}
-
-// A pending commit may have stamped a file or not, or have been cut short while it did.
-fn belongs_with(stamp: Size?, saved: State) -> Bool {
-  claim if stamp == saved.commit { result }
-
-  // A file never comes from a later commit, or lacks one that the journal can't write again.
-  claim if result and stamp is some(commit) { saved.commit - 1 <= commit <= saved.commit }
-  claim if result and not saved.is_pending { stamp == saved.commit }
-
-  if saved.is_pending and (stamp is none or stamp == saved.commit - 1) { return true }
-  stamp == saved.commit
 }
 
 fn open_table<R: pages.Row>(
@@ -75,14 +65,11 @@ fn open_table<R: pages.Row>(
   rows: ProofOnly<List<R>>,
 ) -> Table<R> {
   claim if succeeds {
-    any pages.read_stamp(_) returned stamp { belongs_with(stamp, saved) }
+    pages.check_stamp(_, saved.stamp(), saved.is_pending) returned _
   }
 
   file = folder.open_to_write(name, create: false)
-  if not belongs_with(pages.read_stamp(file), saved) {
-    fail Damaged { file: file.name, problem: "it isn't from the same commit as the state file" }
-  }
-
+  pages.check_stamp(file, saved.stamp(), saved.is_pending)
   Table.new<R>(file, size, rows)
 }
 
@@ -112,7 +99,7 @@ pub fn open(
     proof_only(held.nodes),
   )
   opened = Files {
-    last_commit: saved.commit,
+    stamp: saved.stamp(),
     slots: open_table<Slot>(
       folder,
       "sample.pages",
@@ -162,9 +149,10 @@ pub fn Files.commit(edit self, ledger: Ledger) {
   claim identical(@contents(), (old self).contents())
     and @are_faithful() == (old self).are_faithful()
 
-  @last_commit += 1
+  @stamp = @stamp.next()
   pending = State {
-    commit: @last_commit,
+    commit: @stamp.commit,
+    marks: @stamp.marks,
     ledger,
     slots: @slots.take_patch(),
     participants: @participants.take_patch(),
@@ -190,11 +178,11 @@ fn Files.publish(self, pending: State) {
 
   state.save(@folder, pending)
 
-  @slots.write(pending.slots, pending.commit)
+  @slots.write(pending.slots, pending.stamp())
   @participants.nodes.drop_new_pages(pending.participants)
-  @participants.nodes.write(pending.participants, pending.commit)
+  @participants.nodes.write(pending.participants, pending.stamp())
   @placements.drop_new_pages(pending.placements)
-  @placements.write(pending.placements, pending.commit)
+  @placements.write(pending.placements, pending.stamp())
 
   state.save(@folder, pending.settled())
 }

@@ -3,11 +3,12 @@
 // Changes are staged in memory, and then taken out as a Patch. Writing a patch again does no harm,
 // so a caller that saves it first can finish the job after a crash.
 //
-// Page 0 has only a stamp, the number of the last commit that was written. It gives away a file
-// that was put back from another time, whose rows would all match their checksums.
+// Page 0 has only the stamp of the last commit that was written. It gives away a file that's from
+// another time or another folder, whose rows would all match their checksums.
 import crc
 import io
 import system
+import ./stamps { Stamp }
 
 pub const page_bytes = 4096
 const checksum_bytes = 4
@@ -109,18 +110,26 @@ pub fn reserve<R: Row>(file: io.File, rows: Size) {
 // The index is included, so that a row that's in the wrong place doesn't pass.
 fn checksum(index: Size, contents: [u8]) -> u32 { crc.crc32c(u32.wrap(index), contents) }
 
-fn write_stamp(file: io.File, commit: Size) {
+fn write_stamp(file: io.File, stamp: Stamp) {
   var page = [u8(0); page_bytes]
-  page.store_le64(0, u64(commit))
-  page.store_le32(8, checksum(0, page[..8]))
+  stamp.write(edit page)
   file.write_at(0, page)
 }
 
-// Returns none if the file has no stamp that's whole.
-pub fn read_stamp(file: io.File) -> Size? {
-  bytes = try file.read_exact(0, 8 + checksum_bytes)
-  if bytes.load_le32(8) != checksum(0, bytes[..8]) { return none }
-  Size.of(bytes.load_le64(0))
+pub fn read_stamp(file: io.File) -> stamps.Found {
+  bytes = file.read_exact(0, stamps.stamp_bytes) else return stamps.Found {}
+  stamps.Found.read(bytes)
+}
+
+// Fails unless the file belongs with this commit.
+pub fn check_stamp(file: io.File, stamp: Stamp, is_pending: Bool) {
+  claim if succeeds {
+    any read_stamp(_) returned found { found.belongs_with(stamp, is_pending) }
+  }
+
+  if not read_stamp(file).belongs_with(stamp, is_pending) {
+    fail Damaged { file: file.name, problem: "it isn't from the same commit as the state file" }
+  }
 }
 
 fn encode<R: Row>(row: R, index: Size, edit zeroed: [u8]) {
@@ -222,9 +231,10 @@ fn run_end<R: Row>(indexes: [Size], from: Size) -> Size {
 }
 
 // Writes each page that the patch changes, once and in order, then the stamp, and syncs them.
-pub fn Table.write(self, patch: Patch, commit: Size) {
+pub fn Table.write(self, patch: Patch, stamp: Stamp) {
   claim if succeeds { io.File.sync returned _ }
   claim before io.File.write_at(_, _, _) { io.File.sync never called }
+  claim before write_stamp(_, _) { check_stamp(_, stamp, true) returned _ }
   claim before io.File.write_at(_, _, bytes) { bytes.size <= 1 << 20 }
 
   var buffer = List.filled(max_run_pages * page_bytes, u8(0)), from = 0
@@ -243,7 +253,9 @@ pub fn Table.write(self, patch: Patch, commit: Size) {
     from = to
   }
 
-  write_stamp(@file, commit)
+  // If an old file was copied over this one since it was opened, a new stamp would hide that.
+  check_stamp(@file, stamp, is_pending: true)
+  write_stamp(@file, stamp)
   @file.sync()
 }
 

@@ -12,7 +12,9 @@ Wide is Row {
   fn read(bytes: [u8]) -> Wide? { Wide { value: bytes[0] } }
 }
 
-fn Table.flush(edit self) { @write(@take_patch(), 1) }
+const first_commit = Stamp { commit: 1 }
+
+fn Table.flush(edit self) { @write(@take_patch(), first_commit) }
 
 fn values_of(rows: Table<Wide>) -> List<u8> {
   var values = List<u8>()
@@ -44,8 +46,8 @@ test "a table agrees with a plain list" (steps: List<Step>) {
       :flush => rows.flush()
       :flush_twice => {
         patch = rows.take_patch()
-        rows.write(patch, 1)
-        rows.write(patch, 1)
+        rows.write(patch, first_commit)
+        rows.write(patch, first_commit)
       }
     }
 

@@ -1,5 +1,6 @@
 import io
 import system { FakeDisk }
+import ./stamps
 
 with Fs, Disk, FileInfo, FileControl = FakeDisk.new()
 
@@ -20,7 +21,7 @@ fn expect_counts(ids: [ParticipantId], batch: Int) {
     model.increment(id)
     if at % batch == 0 {
       patch = participants.take_patch()
-      participants.nodes.write(patch, 1)
+      participants.nodes.write(patch, stamps.Stamp { commit: 1 })
     }
   }
 

@@ -6,6 +6,7 @@ import io
 import ./pages { Damaged, Link, Patch }
 import ./pairing
 import ./slots { ParticipantId }
+import ./stamps { Marks, Stamp }
 
 // All that the engine knows, apart from what's in its tables.
 pub data Ledger {
@@ -28,9 +29,12 @@ pub data State {
   participants: Patch = Patch {},
   placements: Patch = Patch {},
   is_pending: Bool = true,
+  marks: Marks = [0, 0],
 }
 
 State is Bytes { is_saved = true }
+
+pub fn State.stamp(self) -> Stamp { Stamp { commit: @commit, marks: @marks } }
 
 // Returns the state as it is once its patches have been written.
 pub fn State.settled(self) -> State {
@@ -41,6 +45,7 @@ pub fn State.settled(self) -> State {
     participants: @participants.settled(),
     placements: @placements.settled(),
     is_pending: false,
+    marks: @marks,
   }
 }
 
