@@ -1,4 +1,5 @@
 // These tests run the real main on a simulated machine.
+import file_details
 import sim
 import server/scenarios {
   CommandResult, check_all_or_nothing, check_concurrent, count_files_containing, main_host,
@@ -114,6 +115,16 @@ test "an export can be saved, but not over the sample" {
     expect output_of("export s --out a.csv") == ""
     expect read_file("a.csv") == output_of("export s")
     expect run_command("export s --out s/state")
+      == failure("--out can't be inside the sample's folder")
+  })
+}
+
+test "a link can't lead an export into the sample's folder, even to a new name" {
+  target: Path = each("s/state", "s/new.csv")
+  with_tool(() => {
+    _ = output_of("init s --size 3")
+    main_host().run_function(() => file_details.make_symlink(target, "latest.csv"))
+    expect run_command("export s --out latest.csv")
       == failure("--out can't be inside the sample's folder")
   })
 }
