@@ -1,6 +1,7 @@
 // The command that drives the engine.
 import cli
 import csv
+import file_details
 import io
 import system
 import ./made_up
@@ -61,8 +62,14 @@ fn withdraw(folder: Path, participant: ParticipantId) -> Ledger {
   store.open(folder).apply(store.default_batch_rows, () => event.take())
 }
 
+// Returns the file that a save would write, even through a link to a name that's still free.
+fn saved_at(out: Path) -> Path {
+  // No save follows a link that's denied, such as one to standard output.
+  file_details.resolve_link(out) catch io.Error { reason: :denied, .. } { out }
+}
+
 fn export(folder: Path, out: Path?) {
-  if out is some(file) and io.is_within(file, folder) { fail OutputInsideSample {} }
+  if out is some(file) and io.is_within(saved_at(file), folder) { fail OutputInsideSample {} }
 
   sample = store.open(folder)
   io.save_or_print(out, add => {

@@ -8,6 +8,8 @@ set -eu
 grep -qx 'arrivals 5000' fed
 "$PROGRAM" export s --out sample.csv
 "$PROGRAM" export s | diff sample.csv -
+ln -s /dev/stdout printed
+"$PROGRAM" export s --out printed | diff sample.csv -
 [ "$(wc -l < sample.csv)" -eq 101 ]
 
 participant=$(sed -n 2p sample.csv | cut -d, -f2)
