@@ -96,6 +96,17 @@ test "a withdrawal is final, and doesn't reach an earlier export" {
   })
 }
 
+test "a withdrawal reaches a participant whose number is huge" {
+  with_tool(() => {
+    _ = output_of("init s --size 3")
+    _ = output_of("feed s --until 3 --active {1 << 56}")
+    before = output_of("export s")
+    participant = before.lines()[3].split(',').get(1) else panic("a row has three columns")
+    _ = output_of("withdraw s {participant}")
+    expect output_of("export s").lines()[..] == before.lines()[..3]
+  })
+}
+
 test "who withdraws has no bearing on whose trial comes next" {
   with_tool(() => {
     _ = output_of("init s --size 10 --seed 7")

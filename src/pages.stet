@@ -234,7 +234,7 @@ fn run_end<R: Row>(indexes: [Size], from: Size) -> Size {
 pub fn Table.write(self, patch: Patch, stamp: Stamp) {
   claim if succeeds { io.File.sync returned _ }
   claim before io.File.write_at(_, _, _) { io.File.sync never called }
-  claim before write_stamp(_, _) { check_stamp(_, stamp, true) returned _ }
+  claim before write_stamp(_, written) { check_stamp(_, written, true) returned _ }
   claim before io.File.write_at(_, _, bytes) { bytes.size <= 1 << 20 }
 
   var buffer = List.filled(max_run_pages * page_bytes, u8(0)), from = 0

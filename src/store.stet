@@ -105,6 +105,15 @@ pub fn Store.apply(take self, batch_rows: BatchRows, next_event: fn() -> Event?)
 
   claim if succeeds { Files.commit never failed }
 
+  // Every event that's taken is acted on.
+  claim after take_event(_) returned some(:trial(trial)) {
+    fails or Store.offer(_, trial) returned _
+  }
+
+  claim after take_event(_) returned some(:withdrawal(participant)) {
+    fails or Store.withdraw(_, participant, _) returned _
+  }
+
   // No event is applied on top of a full batch, and no commit is much more than one.
   claim before Store.offer(store, _) { store.files.rows_held() < batch_rows }
   claim before Store.withdraw(store, _, _) { store.files.rows_held() < batch_rows }
@@ -112,7 +121,7 @@ pub fn Store.apply(take self, batch_rows: BatchRows, next_event: fn() -> Event?)
 
   var store = take self
   before = copy store.ledger
-  while next_event() is some(event) {
+  while take_event(next_event) is some(event) {
     invariant store.is_idle()
 
     store.commit_if_full(batch_rows)
@@ -125,6 +134,9 @@ pub fn Store.apply(take self, batch_rows: BatchRows, next_event: fn() -> Event?)
   if store.ledger != before { store.commit() }
   store.ledger
 }
+
+// A claim can only name the calls of a function that's declared.
+fn take_event(next_event: fn() -> Event?) -> Event? { next_event() }
 
 // Visits the sample's trials in the order of their slots.
 pub fn Store.each_trial<E>(self, visit: fn(Trial) fails E) {
