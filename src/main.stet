@@ -42,7 +42,13 @@ Export is cli.Cli
 
 data OutputInsideSample {}
 
+// An open store holds up every other command, and any output may have to wait for its reader. So
+// only these open one. None of them returns it, and none has a way to reach a reader.
+claim never uses store.open except [feed, withdraw, export]
+
 fn feed(folder: Path, options: Feed) -> Ledger {
+  claim never uses Stdout
+  claim never uses Log except [store.open]
   claim before store.Store.apply(_, batch_rows, _) { batch_rows == options.batch }
 
   sample = store.open(folder)
@@ -58,6 +64,9 @@ fn feed(folder: Path, options: Feed) -> Ledger {
 }
 
 fn withdraw(folder: Path, participant: ParticipantId) -> Ledger {
+  claim never uses Stdout
+  claim never uses Log except [store.open]
+
   var event: store.Event? = :withdrawal(participant)
   store.open(folder).apply(store.default_batch_rows, () => event.take())
 }
@@ -69,6 +78,9 @@ fn saved_at(out: Path) -> Path {
 }
 
 fn export(folder: Path, out: Path?) {
+  claim never uses Stdout
+  claim never uses Log except [store.open]
+
   if out is some(file) and io.is_within(saved_at(file), folder) { fail OutputInsideSample {} }
 
   sample = store.open(folder)
