@@ -1,16 +1,13 @@
 # Notes
 
 ## Open questions
-1. Should a withdrawal have to wait for an export that has stalled? Today it waits with no limit, so
-   `export | less` holds up withdrawals, and piping a large export into a loop that withdraws never ends.
-   An export could go to a temporary file first, at the cost of another copy of the trials on the disk.
-2. Should an export stop after a withdrawal has failed on a damaged index? Today the withdrawal exits with
+1. Should an export stop after a withdrawal has failed on a damaged index? Today the withdrawal exits with
    1 and may change nothing, so that participant's trials are still exported. It could instead search
    the whole sample for them.
-3. Should a feed that's run again with another `--active` or `--withdraw-every` be refused? Today it goes
+2. Should a feed that's run again with another `--active` or `--withdraw-every` be refused? Today it goes
    on with the new ones, and gives another sample without warning. Saving them would catch that, but the
    README's example changes them on purpose.
-4. Should folders that may be skewed be refused, or warned of? Today they aren't. Nothing tells the first
+3. Should folders that may be skewed be refused, or warned of? Today they aren't. Nothing tells the first
    version's from the next one's, so a warning would be given for some fair samples too.
 
 ## Rules that must always hold
@@ -27,7 +24,9 @@
 8. A withdrawal is final. A trial that arrives later from that participant is refused, so their number
    is kept for good, with none of their trials. Someone who consents again needs a new number.
 9. A withdrawal doesn't reach exports that were made before it. Whoever keeps an old export or a backup
-   has to replace it.
+   has to replace it. An export is the whole sample at one moment, and counts as made then, however much
+   later it's read.
+10. No command waits for whoever reads an export.
 
 ## Other rules
 - Withdrawing twice changes nothing. A participant who has no trials yet may withdraw, so a mistyped
@@ -41,12 +40,12 @@
 - `init` with the same size and seed leaves an existing sample as it is. With others it fails, as it
   does if the folder has a sample's files but has lost its `state`, or has other data under their
   names.
-- Commands on one folder take turns, so a withdrawal waits for a feed or an export that's running. Any
-  of them may have to finish a commit, so all of them need to be able to write there.
+- Commands on one folder take turns, so a withdrawal waits for a feed, or for an export to read the
+  sample. Any of them may have to finish a commit, so all of them need to be able to write there.
 - A command keeps to the folder that DIR named when it started, even if that's renamed meanwhile. The
   files in it can't be symbolic links.
-- An export is in the order of the slots. One that's printed can stop partway if it meets damage, and
-  then exits with 1. `--out` can't be inside the sample's folder.
+- An export is in the order of the slots. One that meets damage prints nothing, and exits with 1.
+  `--out` can't be inside the sample's folder.
 - An `export --out FILE` that's killed may leave part of the export beside it, in a hidden file whose name
   ends in `.saving~`. The next export to FILE removes that, but a withdrawal doesn't.
 - Erasing means overwriting in the files. What the file system keeps in freed blocks is out of reach.

@@ -123,6 +123,16 @@ pub fn open(
   opened
 }
 
+// Makes a file that only this user can read, and that's gone once it's closed or the program is
+// killed. `file_changes.create_unnamed` would go by the folder's path, which may have changed.
+pub fn Files.create_unnamed(self) -> io.File {
+  name = ".export-copy~"
+  @folder.remove(name, durable: false)  // A kill between the next two lines leaves it, empty.
+  file = @folder.create_new(name, replacing: none, mode: 0o600)
+  @folder.remove(name)  // This is synced, so that a power cut can't bring the name back.
+  file
+}
+
 // How full the four maps are that grow between commits. Two of them are about the same rows.
 pub spec fn Files.rows_held(self) -> Int {
   @slots.staged.size

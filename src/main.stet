@@ -1,9 +1,8 @@
 // The command that drives the engine.
 import cli
-import csv
-import file_details
 import io
 import system
+import ./exports
 import ./made_up
 import ./pages
 import ./pairing
@@ -40,11 +39,9 @@ Init is cli.Cli
 Feed is cli.Cli
 Export is cli.Cli
 
-data OutputInsideSample {}
-
 // An open store holds up every other command, and any output may have to wait for its reader. So
 // only these open one. None of them returns it, and none has a way to reach a reader.
-claim never uses store.open except [feed, withdraw, export]
+claim never uses store.open except [feed, withdraw, status, exports.save, exports.private_copy]
 
 fn feed(folder: Path, options: Feed) -> Ledger {
   claim never uses Stdout
@@ -71,28 +68,11 @@ fn withdraw(folder: Path, participant: ParticipantId) -> Ledger {
   store.open(folder).apply(store.default_batch_rows, () => event.take())
 }
 
-// Returns the file that a save would write, even through a link to a name that's still free.
-fn saved_at(out: Path) -> Path {
-  // No save follows a link that's denied, such as one to standard output.
-  file_details.resolve_link(out) catch io.Error { reason: :denied, .. } { out }
-}
-
-fn export(folder: Path, out: Path?) {
+fn status(folder: Path) -> Ledger {
   claim never uses Stdout
   claim never uses Log except [store.open]
 
-  if out is some(file) and io.is_within(saved_at(file), folder) { fail OutputInsideSample {} }
-
-  sample = store.open(folder)
-  io.save_or_print(out, add => {
-    add("trial,participant,data\n")
-    var line = ""
-    sample.each_trial(trial => {
-      line.clear()
-      csv.add_exact_row(edit line, ["{trial.number}", "{trial.participant}", trial.data], ',', :lf)
-      add(line)
-    })
-  })
+  store.open(folder).ledger
 }
 
 fn print_status(ledger: Ledger) {
@@ -111,8 +91,8 @@ fn run(command: Command) {
     :init(dir, options) => store.create(dir.path(), options.size, options.seed)
     :feed(dir, options) => print_status(feed(dir.path(), options))
     :withdraw(dir, participant) => print_status(withdraw(dir.path(), participant))
-    :export(dir, options) => export(dir.path(), options.out?.path())
-    :status(dir) => print_status(store.open(dir.path()).ledger)
+    :export(dir, options) => exports.write(dir.path(), options.out?.path())
+    :status(dir) => print_status(status(dir.path()))
   }
 }
 
@@ -130,7 +110,9 @@ fn main() -> u8 {
     message = match e {
       store.Refusal(refusal) => explain(refusal)
       pages.Damaged(damage) => "{damage.file} is damaged: {damage.problem}"
-      OutputInsideSample(_) => "--out can't be inside the sample's folder"
+      exports.Refusal(:inside_sample) => "--out can't be inside the sample's folder"
+      exports.Refusal(:no_room_for_copy(cause)) =>
+        "there's no room for the export's temporary copy: {cause.unquoted()}"
       io.Error(error) => error.unquoted()
     }
 

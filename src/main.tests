@@ -1,8 +1,9 @@
 // These tests run the real main on a simulated machine.
+import file_details
 import sim
 import server/scenarios {
   CommandResult, check_all_or_nothing, check_concurrent, count_files_containing, main_host,
-  power_loss, read_file, read_file_bytes, remove_file, run_command, write_file,
+  power_loss, read_file, read_file_bytes, remove_file, run_command, set_disk_fault, write_file,
 }
 import ./slots
 
@@ -139,6 +140,40 @@ test "a link can't lead an export into the sample's folder, even to a new name" 
   })
 }
 
+test "an export that has no room for its copy says so, and prints nothing" {
+  with_tool(() => {
+    _ = output_of("init s --size 3")
+    _ = output_of("feed s --until 3")
+    set_disk_fault(:full)
+    expect run_command("export s") == failure(
+      "there's no room for the export's temporary copy: s/.export-copy~: the disk is full"
+    )
+  })
+}
+
+fn names_in(folder: Path) -> List<Text> { main_host().run_function(() => io.list_names(folder)) }
+
+test "wherever a printed export is killed, it leaves no trial behind" {
+  (operation, loses_power) = (each(1..=60), each(false, true))
+  with_tool(() => {
+    _ = output_of("init s --size 3")
+    _ = output_of("feed s --until 3")
+    (names, whole) = (names_in("s"), output_of("export s"))
+
+    (_, killed) = sim.pause_at_file_operation(
+      operation,
+      1m,
+      () => run_command("export s"),
+      caller => sim.kill(caller),
+    )
+
+    expect killed is none or operation < 60  // So every operation has had its turn.
+    if loses_power { power_loss() }
+    expect names_in("s").all(name => names.has(name) or read_file("s/{name}") == "")
+    expect output_of("export s") == whole and names_in("s") == names
+  })
+}
+
 test "mistakes are explained" {
   with_tool(() => {
     expect run_command("feed s --until 1")
@@ -272,6 +307,24 @@ test "of two inits at once, one is refused" {
 }
 
 fn report_of(folder: Str) -> Text { output_of("status {folder}") + output_of("export {folder}") }
+
+test "whenever its folder is renamed, an export that has opened it goes on" {
+  operation = each(2..=60)
+  with_tool(() => {
+    _ = output_of("init s --size 3")
+    _ = output_of("feed s --until 3")
+    whole = output_of("export s")
+
+    (printed, _) = sim.pause_at_file_operation(
+      operation,
+      1m,
+      () => output_of("export s"),
+      _ => main_host().run_function(() => io.rename("s", "moved")),
+    )
+
+    expect printed == whole
+  })
+}
 
 test "whenever two samples swap names, a command acts on one of them and leaves the other alone" {
   (verb, options) = each(("feed", "--until 9 --active 1 --batch 9"), ("withdraw", "1"))

@@ -145,6 +145,9 @@ pub fn Store.each_trial<E>(self, visit: fn(Trial) fails E) {
   @files.slots.each_row(slot => if slot is :trial(trial) { visit(trial) })
 }
 
+// Makes a temporary file on the sample's disk, as `Files.create_unnamed` does.
+pub fn Store.create_unnamed_file(self) -> io.File { @files.create_unnamed() }
+
 // What an export finds in the slots.
 pub proof fn export_is_right(store: Store) {
   require store.is_idle() and store.files.are_faithful()

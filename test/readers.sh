@@ -31,7 +31,20 @@ for route in "> pipe" "--out pipe" "--out link_to_pipe" "--out link_to_stdout > 
   wait $!
 done
 
-# Nor do they wait for a named pipe that nobody has opened yet.
+# A stalled export's copy is private and has no name, so not even kill -9 leaves it.
+"$PROGRAM" export s > pipe &
+{
+  read -r _
+  if [ -d /proc/$!/fd ]; then
+    copy=$(find /proc/$!/fd -lname '*/s/* (deleted)')
+    [ "$(stat -L -c '%a %h' "$copy")" = "600 0" ]
+  fi
+  kill -KILL $!
+} < pipe
+wait $! || [ $? -eq 137 ]
+[ "$(ls -A s)" = "$(ls -A start)" ]
+
+# No command waits for a named pipe that nobody has opened yet.
 timeout 60 "$PROGRAM" export s --out pipe &
 sleep 1
 timeout 20 "$PROGRAM" withdraw s 900 > /dev/null || { echo "it waited for an unopened pipe"; exit 1; }

@@ -1,0 +1,63 @@
+// Exports. A file is saved straight from the sample. Any other output has a reader, who may never
+// read, so it's sent from a copy once the sample has been closed.
+import csv
+import file_changes
+import file_details
+import io
+import ./store { Store }
+
+pub type Refusal = inside_sample | no_room_for_copy(cause: io.Error)
+
+// Prints the sample as CSV, or sends it to `out`.
+pub fn write(folder: Path, out: Path?) {
+  if out is some(path) {
+    target = saved_at(path)
+    if io.is_within(target, folder) { fail Refusal.inside_sample }
+    if io.stat_no_follow(target)?.kind is none | some(:file) { return save(folder, path) }
+  }
+
+  csv_file = private_copy(folder)
+  io.save_or_print(out, add => csv_file.read_with(add))
+}
+
+// Returns the file that a save would write, even through a link to a name that's still free.
+fn saved_at(out: Path) -> Path {
+  // No save follows a link that's denied, such as one to standard output.
+  file_details.resolve_link(out) catch io.Error { reason: :denied, .. } { out }
+}
+
+// Unlike `io.save_or_print`, this refuses a pipe that has just taken the file's name.
+fn save(folder: Path, out: Path) {
+  claim never uses Stdout
+  claim never uses Log except [store.open]
+
+  sample = store.open(folder)
+  io.save_with(out, add => add_csv(sample, add))
+}
+
+fn private_copy(folder: Path) -> io.File {
+  claim never uses Stdout
+  claim never uses Log except [store.open]
+
+  sample = store.open(folder)
+  {
+    file = sample.create_unnamed_file()
+    file_changes.write_from(file, 0, (edit writer) => add_csv(sample, line => writer.add(line)))
+    file
+  } catch io.Error(cause) {
+    if cause.reason is :full | :too_large { fail Refusal.no_room_for_copy(cause) }
+    fail cause
+  }
+}
+
+fn add_csv(sample: Store, add: fn([u8]) fails io.Error) {
+  proved require sample.is_idle()
+
+  add("trial,participant,data\n")
+  var line = ""
+  sample.each_trial(trial => {
+    line.clear()
+    csv.add_exact_row(edit line, ["{trial.number}", "{trial.participant}", trial.data], ',', :lf)
+    add(line)
+  })
+}
