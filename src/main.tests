@@ -1,9 +1,11 @@
 // These tests run the real main on a simulated machine.
 import file_details
 import sim
+import unix
 import server/scenarios {
   CommandResult, check_all_or_nothing, check_concurrent, count_files_containing, main_host,
-  power_loss, read_file, read_file_bytes, remove_file, run_command, set_disk_fault, write_file,
+  power_loss, read_file, read_file_bytes, remove_file, run_command, set_disk_fault, start_command,
+  write_file,
 }
 import ./slots
 
@@ -171,6 +173,35 @@ test "wherever a printed export is killed, it leaves no trial behind" {
     if loses_power { power_loss() }
     expect names_in("s").all(name => names.has(name) or read_file("s/{name}") == "")
     expect output_of("export s") == whole and names_in("s") == names
+  })
+}
+
+test "wherever a saved export is told to stop, it ends at once and leaves its file old or whole" {
+  signal: unix.SignalKind = each(:int, :term, :hup, :quit)
+  (before, operation) = (each(none, some("old")), each(1..=50))
+  with_tool(() => {
+    _ = output_of("init s --size 3")
+    _ = output_of("feed s --until 3")
+    whole = output_of("export s")
+    write_file("out/other", "")
+    if before is some(text) { write_file("out/x.csv", text) }
+
+    export = start_command("export s --out out/x.csv")
+    (exit_code, signaled) = sim.pause_at_file_operation(
+      operation,
+      1m,
+      () => export.wait_for_exit(1s),
+      _ => export.signal(signal),
+    )
+
+    expect signaled is none or operation < 50  // So every operation has had its turn.
+    expect names_in("out").all(name => name is "other" | "x.csv")
+    expect export.stderr() == ""
+    if read_file("out/x.csv") == whole {
+      expect exit_code == 0 or exit_code == Int(signal.exit_code())
+    } else {
+      expect read_file("out/x.csv") == before and exit_code == Int(signal.exit_code())
+    }
   })
 }
 

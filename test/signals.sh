@@ -6,7 +6,7 @@ set -eu
 "$PROGRAM" feed big --until 3000000 > /dev/null
 "$PROGRAM" export big --out whole.csv
 
-for signal in INT; do
+for signal in INT TERM HUP; do
   rm -rf out
   mkdir out
   echo old > out/x.csv
