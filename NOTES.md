@@ -46,8 +46,6 @@
   files in it can't be symbolic links.
 - An export is in the order of the slots. One that meets damage prints nothing, and exits with 1.
   `--out` can't be inside the sample's folder.
-- An `export --out FILE` that's killed may leave part of the export beside it, in a hidden file whose name
-  ends in `.saving~`. The next export to FILE removes that, but a withdrawal doesn't.
 - Erasing means overwriting in the files. What the file system keeps in freed blocks is out of reach.
 - To back up or restore, copy a whole folder while no command is running. A file that's copied in during a
   command is usually refused, but one from the last commit may pass with part of the next missing.

@@ -4,6 +4,7 @@ import csv
 import file_changes
 import file_details
 import io
+import sockets { Signals }
 import ./store { Store }
 
 pub type Refusal = inside_sample | no_room_for_copy(cause: io.Error)
@@ -26,13 +27,19 @@ fn saved_at(out: Path) -> Path {
   file_details.resolve_link(out) catch io.Error { reason: :denied, .. } { out }
 }
 
-// Unlike `io.save_or_print`, this refuses a pipe that has just taken the file's name.
+// A save writes to a hidden file first. A signal would leave that, so it cancels the save instead,
+// and ends the program afterward.
 fn save(folder: Path, out: Path) {
   claim never uses Stdout
   claim never uses Log except [store.open]
 
   sample = store.open(folder)
-  io.save_with(out, add => add_csv(sample, add))
+  (_, received) = sockets.until_signal([:int, :term, :hup, :quit], forever, () => {
+    // Unlike `io.save_or_print`, this refuses a pipe that has just taken the file's name.
+    io.save_with(out, add => add_csv(sample, add)) catch io.Error { reason: :canceled, .. } {}
+  })
+
+  if received is some(signal) { Signals.exit_with_signal(signal) }
 }
 
 fn private_copy(folder: Path) -> io.File {

@@ -8,6 +8,7 @@
 import crc
 import io
 import system
+import tasks
 import ./stamps { Stamp }
 
 pub const page_bytes = 4096
@@ -259,7 +260,7 @@ pub fn Table.write(self, patch: Patch, stamp: Stamp) {
   @file.sync()
 }
 
-// Visits every row in order, reading a run of pages at a time.
+// Visits every row in order, reading a run of pages at a time. A cancel stops it between runs.
 pub fn Table.each_row<R, E>(self, visit: fn(R) fails E) {
   require @staged.is_empty()
 
@@ -267,6 +268,8 @@ pub fn Table.each_row<R, E>(self, visit: fn(R) fails E) {
 
   var buffer = List.filled(max_run_pages * page_bytes, u8(0)), first = 0
   while first < @size {
+    if not tasks.yield_now() { fail @file.error(:canceled) }
+
     end = min(first + max_run_pages * rows_per_page<R>(), @size)
     start = offset_of<R>(first)
     found = @file.read_at(start, edit buffer)

@@ -102,3 +102,14 @@ test "a row that's changed, moved, zeroed or cut off is reported" {
   expect rows.get(1) fails Damaged { .. }
   expect values_of(rows) fails Damaged { .. }
 }
+
+test "a scan that's canceled doesn't read on to the end" {
+  rows = table_of(List.filled(3 * max_run_pages + 1, u8(7)))
+  var visited = 0
+  expect tasks.limit_waits(1s, () => rows.each_row(_ => {
+    visited += 1
+    _ = tasks.sleep(1s)
+  })) fails io.Error { reason: :canceled, .. }
+
+  expect visited < rows.size
+}
