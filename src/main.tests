@@ -236,6 +236,36 @@ test "a file from before a withdrawal can't bring its trials back" {
   })
 }
 
+// Damages a byte, or puts it right again.
+fn invert_byte(path: Str, at: Int) {
+  var contents = read_file_bytes(path) else panic("init made it")
+  contents[at] = ~contents[at]
+  write_file(path, contents)
+}
+
+// Expects that the sample in d exports nothing, on account of this participant.
+fn expect_no_export(participant: Int) {
+  write_file("x.csv", "old")
+  for command in ["export d", "export d --out x.csv"] {
+    result = run_command(command)
+    expect result.exit_code == 1 and result.stdout == ""
+    expect result.stderr.contains("participant {participant}'s withdrawal")
+  }
+
+  expect read_file("x.csv") == "old"
+}
+
+test "after a withdrawal fails on damage, its trials aren't exported" {
+  (path, at) = each(("d/placements.pages", 4120), ("d/participants.pages", 4144))
+  with_tool(() => {
+    _ = output_of("init d --size 60 --seed 7")
+    _ = output_of("feed d --until 50 --active 1")
+    invert_byte(path, at)
+    expect run_command("withdraw d 1").exit_code == 1
+    expect_no_export(1)
+  })
+}
+
 test "init doesn't overwrite a sample that has lost its state file" {
   with_tool(() => {
     _ = output_of("init s --size 3")
