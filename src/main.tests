@@ -266,6 +266,45 @@ test "after a withdrawal fails on damage, its trials aren't exported" {
   })
 }
 
+type Harm = first_byte | first_row | last_row | cut_short | emptied | removed
+
+fn do_harm(path: Str, harm: Harm) {
+  contents = read_file_bytes(path) else panic("init made it")
+  last = contents.find_last_where(byte => byte != 0) else panic("it isn't blank")
+  match harm {
+    :first_byte => invert_byte(path, 0)
+    :first_row => invert_byte(path, min(4096, last))
+    :last_row => invert_byte(path, last)
+    :cut_short => write_file(path, contents[..last])
+    :emptied => write_file(path, [])
+    :removed => remove_file(path)
+  }
+}
+
+test "whatever damage a withdrawal meets, nothing is exported until it has been run again" {
+  name = each("state", "sample.pages", "participants.pages", "placements.pages")
+  harm = each(Harm.all)
+  with_tool(() => {
+    // Participant 1 has every row, so their withdrawal meets any damage.
+    for folder in ["calm", "d"] {
+      _ = output_of("init {folder} --size 9")
+      _ = output_of("feed {folder} --until 5 --active 1")
+    }
+
+    whole = read_file_bytes("d/{name}") else panic("init made it")
+    do_harm("d/{name}", harm)
+    expect run_command("withdraw d 1").exit_code == 1
+    power_loss()
+    expect_no_export(1)
+
+    write_file("d/{name}", whole)
+    expect_no_export(1)
+    for (verb, options) in [("withdraw", "1"), ("feed", "--until 40"), ("export", "")] {
+      expect output_of("{verb} d {options}") == output_of("{verb} calm {options}")
+    }
+  })
+}
+
 test "init doesn't overwrite a sample that has lost its state file" {
   with_tool(() => {
     _ = output_of("init s --size 3")

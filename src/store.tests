@@ -332,6 +332,39 @@ test "a file that's put back during a command isn't stamped as new" {
   expect sample("s") fails pages.Damaged { .. }
 }
 
+test "a feed whose withdrawal meets damage stops exports, and goes on to the same sample" {
+  (path, row_bytes) =
+    each(("s/sample.pages", 128), ("s/participants.pages", 64), ("s/placements.pages", 20))
+  (seed, batch_rows, row) = (each(1..=3), each(9, default_batch_rows), each(0..12))
+  events = history(seed, 70)
+  create("s", 12, seed)
+  _ = apply("s", events[..30])
+
+  at = 4096 + row * row_bytes
+  var contents = copy Fs.files[path]
+  contents[at] = ~contents[at]
+  Fs.write_file(path, contents)
+  damaged = copy contents[at..at + row_bytes]
+
+  var taken = 30
+  _ = open("s").apply(batch_rows, () => {
+    event = try events.get(taken)
+    taken += 1
+    event
+  }) catch pages.Damaged(_) {
+    if events[taken - 1] is :withdrawal(_) { expect sample("s") fails }
+  }
+
+  // A row may have been replaced without being read, and then there's nothing to put right.
+  contents = copy Fs.files[path]
+  if contents[at..at + row_bytes] == damaged[..] { contents[at] = ~contents[at] }
+  Fs.write_file(path, contents)
+
+  _ = apply("s", events[30..], batch_rows)
+  expect sample("s") == model_sample(12, seed, events)
+  expect_sound_files(events)
+}
+
 test "a withdrawal stages no more than a batch at a time" {
   create("s", 60, 1)
   _ = apply("s", List.filled_by(60, at => trial(at + 1, 1)))
