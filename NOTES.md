@@ -1,9 +1,9 @@
 # Notes
 
 ## Open questions
-1. Should an export stop after a withdrawal has failed on a damaged index? Today the withdrawal exits with
-   1 and may change nothing, so that participant's trials are still exported. It could instead search
-   the whole sample for them.
+1. Should a withdrawal that's lost in another way stop exports too? Today only one that itself meets damage
+   does. One that fails on a disk error, even a read, exits with 1 and may change nothing. So does a feed in
+   which a *trial* meets damage, and the withdrawals in its unsaved batch are lost, as after a kill.
 2. Should a feed that's run again with another `--active` or `--withdraw-every` be refused? Today it goes
    on with the new ones, and gives another sample without warning. Saving them would catch that, but the
    README's example changes them on purpose.
@@ -13,7 +13,8 @@
 ## Rules that must always hold
 1. The same seed and commands give the same sample, whatever the batch and however often the process is
    killed.
-2. A withdrawn trial never appears in an export that's made after the withdrawal.
+2. A withdrawn trial never appears in an export that's made after the withdrawal, and no export is made
+   while a withdrawal is stuck on damage.
 3. Each arrival is considered exactly once.
 4. The sample never exceeds its size.
 5. What's exported after a feed is a fair sample of the remaining trials that were fed: any two sets of

@@ -9,6 +9,10 @@ import ./store { Store }
 
 pub type Refusal = inside_sample | no_room_for_copy(cause: io.Error)
 
+// A sample in which no withdrawal is unfinished or stuck.
+type Source { sample: Store }
+  claim @sample.may_export()
+
 // Prints the sample as CSV, or sends it to `out`.
 pub fn write(folder: Path, out: Path?) {
   if out is some(path) {
@@ -33,10 +37,10 @@ fn save(folder: Path, out: Path) {
   claim never uses Stdout
   claim never uses Log except [store.open]
 
-  sample = store.open(folder)
+  source = Source { sample: store.open(folder, :export) }
   (_, received) = sockets.until_signal([:int, :term, :hup, :quit], forever, () => {
     // Unlike `io.save_or_print`, this refuses a pipe that has just taken the file's name.
-    io.save_with(out, add => add_csv(sample, add)) catch io.Error { reason: :canceled, .. } {}
+    io.save_with(out, add => source.add_csv(add)) catch io.Error { reason: :canceled, .. } {}
   })
 
   if received is some(signal) { Signals.exit_with_signal(signal) }
@@ -46,10 +50,10 @@ fn private_copy(folder: Path) -> io.File {
   claim never uses Stdout
   claim never uses Log except [store.open]
 
-  sample = store.open(folder)
+  source = Source { sample: store.open(folder, :export) }
   {
-    file = sample.create_unnamed_file()
-    file_changes.write_from(file, 0, (edit writer) => add_csv(sample, line => writer.add(line)))
+    file = source.sample.create_unnamed_file()
+    file_changes.write_from(file, 0, (edit writer) => source.add_csv(line => writer.add(line)))
     file
   } catch io.Error(cause) {
     if cause.reason is :full | :too_large { fail Refusal.no_room_for_copy(cause) }
@@ -57,12 +61,10 @@ fn private_copy(folder: Path) -> io.File {
   }
 }
 
-fn add_csv(sample: Store, add: fn([u8]) fails io.Error) {
-  proved require sample.is_idle()
-
+fn Source.add_csv(self, add: fn([u8]) fails io.Error) {
   add("trial,participant,data\n")
   var line = ""
-  sample.each_trial(trial => {
+  @sample.each_trial(trial => {
     line.clear()
     csv.add_exact_row(edit line, ["{trial.number}", "{trial.participant}", trial.data], ',', :lf)
     add(line)

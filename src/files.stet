@@ -10,9 +10,7 @@ import ./state { Ledger, State }
 
 const table_names: List<Text> = ["sample.pages", "participants.pages", "placements.pages"]
 
-// The folder is held open, since its path could lead to another sample by the next commit.
 pub type Files {
-  folder: io.Folder,
   stamp: Stamp,
   pub slots: Table<Slot>,
   pub participants: Participants,
@@ -35,7 +33,7 @@ pub spec fn Files.agree_with(self, ledger: Ledger) -> Bool {
 }
 
 // Makes the files of an empty sample. It only exists once the last of them, the state, is saved.
-pub fn create(take folder: io.Folder, ledger: Ledger) {
+pub fn create(folder: io.Folder, ledger: Ledger) {
   proved require is_sound(ledger, soundness.empty())
 
   for name in table_names { refuse_if_used(folder, name) }
@@ -47,13 +45,27 @@ pub fn create(take folder: io.Folder, ledger: Ledger) {
   _ = open(folder, State { commit: first.commit, marks: first.marks, ledger })
 }
 
-// An interrupted `create` leaves only zeros, since even the stamps are written after the state.
-fn refuse_if_used(folder: io.Folder, name: Str) {
+// Returns none if no sample has been made in the folder.
+pub fn load_state(folder: io.Folder) -> State? {
+  saved = state.load(folder)
+  if saved is none {
+    for name in table_names { refuse_if_stamped(folder, name) }
+  }
+
+  saved
+}
+
+// Stamps are written after the state, so a file that has one should have a state beside it.
+fn refuse_if_stamped(folder: io.Folder, name: Str) {
   file = folder.open(name) catch io.Error { reason: :missing, .. } { return }
   if pages.read_stamp(file).commit is not none {
     fail Damaged { file: file.name, problem: "its state file is missing" }
   }
+}
 
+// An interrupted `create` leaves only zeros.
+fn refuse_if_used(folder: io.Folder, name: Str) {
+  file = folder.open(name) catch io.Error { reason: :missing, .. } { return }
   file.read_with(chunk => if chunk.any(byte => byte != 0) { fail file.error(:exists) })
 }
 
@@ -68,7 +80,10 @@ fn open_table<R: pages.Row>(
     pages.check_stamp(_, saved.stamp(), saved.is_pending) returned _
   }
 
-  file = folder.open_to_write(name, create: false)
+  file = folder.open_to_write(name, create: false) catch io.Error { reason: :missing, .. } {
+    fail Damaged { file: folder.name_of(name), problem: "it's missing" }
+  }
+
   pages.check_stamp(file, saved.stamp(), saved.is_pending)
   Table.new<R>(file, size, rows)
 }
@@ -78,7 +93,7 @@ fn open_table<R: pages.Row>(
 // `held` stands for what the tables hold once that's done. It's never worked out, and the proofs
 // are for any value of it, so no caller has to pass one.
 pub fn open(
-  take folder: io.Folder,
+  folder: io.Folder,
   saved: State,
   held: ProofOnly<Contents> = soundness.empty(),
 ) -> Files {
@@ -116,20 +131,19 @@ pub fn open(
       proof_only(held.placements),
     ),
     began_sound: proof_only(is_sound(saved.ledger, held)),
-    folder,
   }
 
-  if saved.is_pending { opened.publish(saved) }
+  if saved.is_pending { opened.publish(saved, folder) }
   opened
 }
 
 // Makes a file that only this user can read, and that's gone once it's closed or the program is
 // killed. `file_changes.create_unnamed` would go by the folder's path, which may have changed.
-pub fn Files.create_unnamed(self) -> io.File {
+pub fn create_unnamed(folder: io.Folder) -> io.File {
   name = ".export-copy~"
-  @folder.remove(name, durable: false)  // A kill between the next two lines leaves it, empty.
-  file = @folder.create_new(name, replacing: none, mode: 0o600)
-  @folder.remove(name)  // This is synced, so that a power cut can't bring the name back.
+  folder.remove(name, durable: false)  // A kill between the next two lines leaves it, empty.
+  file = folder.create_new(name, replacing: none, mode: 0o600)
+  folder.remove(name)  // This is synced, so that a power cut can't bring the name back.
   file
 }
 
@@ -147,7 +161,7 @@ pub fn Files.rows_in_memory(self) -> Int {
 }
 
 // Makes the ledger and the staged rows durable together. After a failure, open the files anew.
-pub fn Files.commit(edit self, ledger: Ledger) {
+pub fn Files.commit(edit self, ledger: Ledger, folder: io.Folder) {
   proved require @agree_with(ledger)  // Nothing unsound is ever saved.
   claim if succeeds { @rows_held() == 0 and @agree_with(ledger) }
 
@@ -169,11 +183,11 @@ pub fn Files.commit(edit self, ledger: Ledger) {
     placements: @placements.take_patch(),
   }
 
-  @publish(pending)
+  @publish(pending, folder)
 }
 
 // Recovery saves the pending state again too, since one that can be read may not be durable yet.
-fn Files.publish(self, pending: State) {
+fn Files.publish(self, pending: State, folder: io.Folder) {
   // No page is touched until the journal is durable.
   claim before pages.Table.write(_, _, _) { state.save(_, pending) returned _ }
   claim before pages.Table.drop_new_pages(_, _) { state.save(_, pending) returned _ }
@@ -186,7 +200,7 @@ fn Files.publish(self, pending: State) {
         and pages.Table.write(_, pending.placements, _) returned _)
   }
 
-  state.save(@folder, pending)
+  state.save(folder, pending)
 
   @slots.write(pending.slots, pending.stamp())
   @participants.nodes.drop_new_pages(pending.participants)
@@ -194,5 +208,5 @@ fn Files.publish(self, pending: State) {
   @placements.drop_new_pages(pending.placements)
   @placements.write(pending.placements, pending.stamp())
 
-  state.save(@folder, pending.settled())
+  state.save(folder, pending.settled())
 }

@@ -14,7 +14,7 @@ fn more_commits(count: Int, ledger: Ledger) -> List<Backup> {
   var backups = List<Backup>()
   for _ in 0..count {
     var opened = open(folder(), saved_state())
-    opened.commit(ledger)
+    opened.commit(ledger, folder())
     backups.push(Fs.files)
   }
 
@@ -103,7 +103,7 @@ test "a file is only used if it has every commit of this folder that the journal
     var opened = open(folder(), saved)
     if is_open {
       io.open_to_write("s/{name}").write_at(0, stranger)
-      opened.commit(Ledger { ..saved.ledger, withdrawals: 2 })
+      opened.commit(Ledger { ..saved.ledger, withdrawals: 2 }, folder())
     }
 
     true

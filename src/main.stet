@@ -2,6 +2,7 @@
 import cli
 import io
 import system
+import ./backlog
 import ./exports
 import ./made_up
 import ./pages
@@ -48,7 +49,7 @@ fn feed(folder: Path, options: Feed) -> Ledger {
   claim never uses Log except [store.open]
   claim before store.Store.apply(_, batch_rows, _) { batch_rows == options.batch }
 
-  sample = store.open(folder)
+  sample = store.open(folder, :feed)
   plan = made_up.Plan {
     seed: sample.ledger.seed,
     until: options.until,
@@ -65,14 +66,14 @@ fn withdraw(folder: Path, participant: ParticipantId) -> Ledger {
   claim never uses Log except [store.open]
 
   var event: store.Event? = :withdrawal(participant)
-  store.open(folder).apply(store.default_batch_rows, () => event.take())
+  store.open(folder, :withdraw(participant)).apply(store.default_batch_rows, () => event.take())
 }
 
 fn status(folder: Path) -> Ledger {
   claim never uses Stdout
   claim never uses Log except [store.open]
 
-  store.open(folder).ledger
+  store.open(folder, :status).ledger
 }
 
 fn print_status(ledger: Ledger) {
@@ -104,11 +105,22 @@ fn explain(refusal: store.Refusal) -> Text {
   }
 }
 
+fn explain_stuck(stuck: backlog.Stuck) -> Text {
+  commands = stuck.withdrawals.map(each => {
+    withdrawal = "participant {each.participant}'s withdrawal"
+    trials = each.fed_after else return withdrawal
+    "the feed with {withdrawal} after trial {trials}"
+  })
+
+  "a withdrawal is stuck on damage; put that right, and run again {commands.join(", then ")}"
+}
+
 fn main() -> u8 {
   command = cli.read<Command>("sample") catch e { return cli.report(e) }
   run(command) catch e {
     message = match e {
       store.Refusal(refusal) => explain(refusal)
+      backlog.Stuck(stuck) => explain_stuck(stuck)
       pages.Damaged(damage) => "{damage.file} is damaged: {damage.problem}"
       exports.Refusal(:inside_sample) => "--out can't be inside the sample's folder"
       exports.Refusal(:no_room_for_copy(cause)) =>

@@ -305,6 +305,98 @@ test "whatever damage a withdrawal meets, nothing is exported until it has been 
   })
 }
 
+// Makes two samples that are alike, but that in d, participant 1's withdrawal will meet damage.
+fn make_calm_and_damaged() {
+  for folder in ["calm", "d"] {
+    _ = output_of("init {folder} --size 60 --seed 7")
+    _ = output_of("feed {folder} --until 50 --active 1")
+  }
+
+  invert_byte("d/placements.pages", 4120)
+}
+
+const stuck = "a withdrawal is stuck on damage; put that right, and run again"
+
+test "stuck withdrawals are finished in order, and nothing else changes the sample first" {
+  with_tool(() => {
+    make_calm_and_damaged()
+    expect run_command("withdraw d 1")
+      == failure("d/placements.pages is damaged: row 1 doesn't match its checksum")
+    both = failure("{stuck} participant 1's withdrawal, then participant 2's withdrawal")
+    expect run_command("withdraw d 2") == both
+    expect run_command("withdraw d 1").exit_code == 1
+
+    invert_byte("d/placements.pages", 4120)
+    for command in ["withdraw d 2", "feed d --until 60", "export d"] {
+      expect run_command(command) == both
+    }
+
+    expect output_of("status d") == output_of("status calm")
+    expect output_of("withdraw d 1") == output_of("withdraw calm 1")
+    expect_no_export(2)
+    expect output_of("withdraw d 2") == output_of("withdraw calm 2")
+    expect report_of("d") == report_of("calm") and names_in("d") == names_in("calm")
+  })
+}
+
+// Participant 1 withdraws after trial 61.
+const stuck_feed = "--until 90 --active 1 --withdraw-every 62"
+
+test "a feed that's stuck on a withdrawal goes on to the same sample" {
+  batch = each(1, 1000)
+  with_tool(() => {
+    make_calm_and_damaged()
+    expect run_command("feed d {stuck_feed} --batch {batch}").exit_code == 1
+    expect run_command("export d")
+      == failure("{stuck} the feed with participant 1's withdrawal after trial 61")
+
+    invert_byte("d/placements.pages", 4120)
+    expect_no_export(1)
+    expect output_of("feed d {stuck_feed}") == output_of("feed calm {stuck_feed}")
+    expect report_of("d") == report_of("calm")
+  })
+}
+
+test "withdraw can finish a feed's stuck withdrawal, but only once the trials before it are in" {
+  with_tool(() => {
+    make_calm_and_damaged()
+    expect run_command("feed d {stuck_feed}").exit_code == 1
+    invert_byte("d/placements.pages", 4120)
+    expect run_command("withdraw d 1").exit_code == 1
+
+    _ = output_of("feed d --until 61 --active 1")
+    expect_no_export(1)
+    _ = output_of("withdraw d 1")
+    expect output_of("feed d {stuck_feed}") == output_of("feed calm {stuck_feed}")
+    expect report_of("d") == report_of("calm")
+  })
+}
+
+test "whatever fails while a stuck withdrawal is run again, its trials aren't exported" {
+  with_tool(() => {
+    make_calm_and_damaged()
+    expect run_command("withdraw d 1").exit_code == 1
+    invert_byte("d/placements.pages", 4120)
+    _ = output_of("withdraw calm 1")
+
+    _ = simulate(() => run_command("withdraw d 1"))
+    power_loss()
+    expect run_command("export d").stdout.lines().all(row => not row.contains(",1,"))
+    expect run_command("withdraw d 1").exit_code == 0
+    expect report_of("d") == report_of("calm")
+  })
+}
+
+test "a withdrawal that can't be recorded as stuck says so" {
+  with_tool(() => {
+    make_calm_and_damaged()
+    set_disk_fault(:error)
+    result = run_command("withdraw d 1")
+    expect result.exit_code == 1
+      and result.stderr.contains("checksum, and exports may not be stopped")
+  })
+}
+
 test "init doesn't overwrite a sample that has lost its state file" {
   with_tool(() => {
     _ = output_of("init s --size 3")

@@ -3,9 +3,10 @@
 // Every decision depends only on the seed and on the events before it, and a commit always holds
 // whole steps. So where the commits fall, and whether the process was killed, makes no difference.
 import io
+import ./backlog { Backlog, Purpose }
 import ./chance
 import ./files { Files }
-import ./pages { Link }
+import ./pages { Damaged, Link }
 import ./pairing { Capacity }
 import ./participants { Entry, entry_in }
 import ./placements { Placement }
@@ -27,8 +28,15 @@ pub type Refusal =
   | other_sample(capacity: Int, seed: Int)
   | out_of_order(expected: Int, found: Int)
 
-// Other processes wait for the folder until this is dropped.
-pub type Store { pub readonly ledger: Ledger, files: Files, lock: io.Lock }
+// Other processes wait for the folder until this is dropped. The folder is held open, since its
+// path could lead to another sample by the next commit.
+pub type Store {
+  pub readonly ledger: Ledger,
+  files: Files,
+  folder: io.Folder,
+  backlog: Backlog,
+  lock: io.Lock,
+}
   // A withdrawal is final.
   claim every method {
     if succeeds and @files.are_faithful() and (old self).files.participants.is_sound() {
@@ -47,6 +55,9 @@ pub spec fn Store.is_sound(self) -> Bool { @files.agree_with(@ledger) }
 // It's sound, and between events.
 pub spec fn Store.is_idle(self) -> Bool { @is_sound() and @ledger.leaving is none }
 
+// It's idle, and no withdrawal is stuck on damage.
+pub spec fn Store.may_export(self) -> Bool { @is_idle() and @backlog.withdrawals.is_empty() }
+
 // The two differ at most in which of their rows have been written.
 spec fn Store.is_like(self, other: Store) -> Bool {
   @ledger == other.ledger
@@ -58,7 +69,7 @@ spec fn Store.is_like(self, other: Store) -> Bool {
 pub fn create(path: Path, capacity: Capacity, seed: Int) {
   folder = io.Folder.open_or_create(path)
   _lock = folder.lock()
-  if state.load(folder) is some(saved) {
+  if files.load_state(folder) is some(saved) {
     if saved.ledger.counts.capacity != capacity or saved.ledger.seed != seed {
       fail Refusal.other_sample(saved.ledger.counts.capacity, saved.ledger.seed)
     }
@@ -72,8 +83,9 @@ pub fn create(path: Path, capacity: Capacity, seed: Int) {
 
 // Waits for the folder, and finishes any commit or withdrawal that was cut short.
 // `held` is only for proofs, as in `files.open`.
-pub fn open(path: Path, held: ProofOnly<Contents> = soundness.empty()) -> Store {
+pub fn open(path: Path, purpose: Purpose, held: ProofOnly<Contents> = soundness.empty()) -> Store {
   claim if succeeds { result.is_idle() and result.files.rows_held() == 0 }
+  claim if succeeds and purpose is :export { result.may_export() }
   claim before Files.commit(batch, _) { batch.rows_held() <= default_batch_rows + max_step_rows }
 
   folder = io.Folder.open_to_edit(path) catch io.Error { reason: :missing, .. } {
@@ -81,11 +93,24 @@ pub fn open(path: Path, held: ProofOnly<Contents> = soundness.empty()) -> Store 
   }
 
   lock = folder.lock()
-  saved = state.load(folder) else fail Refusal.no_sample
-  var store = Store { ledger: saved.ledger, files: files.open(folder, saved, held), lock }
-  if store.ledger.leaving is not none {
-    store.finish_withdrawal(default_batch_rows)
-    store.commit()
+  var stuck = backlog.open(folder, purpose)
+  (ledger, opened) = {
+    saved = files.load_state(folder) else fail Refusal.no_sample
+    stuck.check_turn(folder, saved.ledger.arrivals)
+    (saved.ledger, files.open(folder, saved, held))
+  } catch Damaged(damage) {
+    fail stuck.record(folder, damage)
+  }
+
+  var store = Store { ledger, files: opened, folder, backlog: stuck, lock }
+  if ledger.leaving is some(leaver) {
+    {
+      store.finish_withdrawal(default_batch_rows)
+      store.commit()
+    } catch Damaged(damage) {
+      problem = "{damage.problem}, so participant {leaver}'s withdrawal is stuck"
+      fail store.backlog.record(store.folder, Damaged { ..damage, problem })
+    }
   }
 
   store
@@ -114,6 +139,11 @@ pub fn Store.apply(take self, batch_rows: BatchRows, next_event: fn() -> Event?)
     fails or Store.withdraw(_, participant, _) returned _
   }
 
+  // A withdrawal that meets damage is recorded as stuck.
+  claim after Store.withdraw(_, participant, _) failed Damaged(_) {
+    any Backlog.record(_, _, _, event) returned _ { event is some((id, _)) and id == participant }
+  }
+
   // No event is applied on top of a full batch, and no commit is much more than one.
   claim before Store.offer(store, _) { store.files.rows_held() < batch_rows }
   claim before Store.withdraw(store, _, _) { store.files.rows_held() < batch_rows }
@@ -127,11 +157,21 @@ pub fn Store.apply(take self, batch_rows: BatchRows, next_event: fn() -> Event?)
     store.commit_if_full(batch_rows)
     match take event {
       :trial(trial) => store.offer(trial)
-      :withdrawal(participant) => store.withdraw(participant, batch_rows)
+      :withdrawal(participant) => store.withdraw(participant, batch_rows) catch Damaged(damage) {
+        fail store.backlog.record(store.folder, damage, (participant, store.ledger.arrivals))
+      }
     }
   }
 
-  if store.ledger != before { store.commit() }
+  if store.ledger != before {
+    store.commit() catch Damaged(damage) { fail store.backlog.record(store.folder, damage) }
+  }
+
+  // A withdrawal whose own entry is still damaged stays stuck.
+  store.backlog.remove_finished(store.folder, id => {
+    (store.files.participants.get(id).has_withdrawn) catch Damaged(_) { false }
+  })
+
   store.ledger
 }
 
@@ -140,13 +180,13 @@ fn take_event(next_event: fn() -> Event?) -> Event? { next_event() }
 
 // Visits the sample's trials in the order of their slots.
 pub fn Store.each_trial<E>(self, visit: fn(Trial) fails E) {
-  proved require @is_idle()  // A half-done withdrawal would still have trials here.
+  proved require @may_export()  // An unfinished withdrawal would still have trials here.
 
   @files.slots.each_row(slot => if slot is :trial(trial) { visit(trial) })
 }
 
-// Makes a temporary file on the sample's disk, as `Files.create_unnamed` does.
-pub fn Store.create_unnamed_file(self) -> io.File { @files.create_unnamed() }
+// Makes a temporary file on the sample's disk, as `files.create_unnamed` does.
+pub fn Store.create_unnamed_file(self) -> io.File { files.create_unnamed(@folder) }
 
 // What an export finds in the slots.
 pub proof fn export_is_right(store: Store) {
@@ -169,7 +209,7 @@ fn Store.commit(edit self) {
     any Files.commit(_, saved) returned _ { saved == @ledger }
   }
 
-  @files.commit(@ledger)
+  @files.commit(@ledger, @folder)
 }
 
 fn Store.commit_if_full(edit self, batch_rows: BatchRows) {

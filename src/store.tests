@@ -10,7 +10,7 @@ fn trial(number: Int, participant: Int) -> Event {
 
 fn apply(folder: Path, events: [Event], batch_rows: Int = default_batch_rows) -> Ledger {
   var at = 0
-  open(folder).apply(batch_rows, () => {
+  open(folder, :feed).apply(batch_rows, () => {
     event = try events.get(at)
     at += 1
     event
@@ -19,7 +19,7 @@ fn apply(folder: Path, events: [Event], batch_rows: Int = default_batch_rows) ->
 
 fn sample(folder: Path) -> List<Trial> {
   var trials = List<Trial>()
-  open(folder).each_trial(each => trials.push(each))
+  open(folder, :export).each_trial(each => trials.push(each))
   trials
 }
 
@@ -82,7 +82,7 @@ fn history(seed: Int, length: Int) -> List<Event> {
 
 // Reads the real files, which the proofs take on trust, and compares them with the events so far.
 fn expect_sound_files(events: [Event]) {
-  var store = open("s"), rows = List<slots.Slot>()
+  var store = open("s", :status), rows = List<slots.Slot>()
   store.files.slots.each_row(slot => rows.push(slot))
   counts = store.ledger.counts
   expect rows.count(slot => slot is :trial(_)) == counts.sampled
@@ -173,11 +173,11 @@ test "a trial that would leave one out is refused" {
   create("s", 4, 1)
   _ = apply("s", [trial(1, 1)])
   expect apply("s", [trial(3, 1)]) fails Refusal.out_of_order(2, 3)
-  expect open("s").ledger.arrivals == 1
+  expect open("s", :status).ledger.arrivals == 1
 }
 
 test "creating a sample again keeps it, and another size or seed is refused" {
-  expect open("s") fails Refusal.no_sample
+  expect open("s", :status) fails Refusal.no_sample
   create("s", 4, 1)
   _ = apply("s", [trial(1, 1)])
   create("s", 4, 1)
@@ -204,7 +204,7 @@ test "creating a sample overwrites nothing but zeros" (ending: List<u8>) {
 test "a feed keeps to its own sample when another takes the folder's name" {
   create("s", 4, 1)
   var taken = 0
-  _ = open("s").apply(3, () => {
+  _ = open("s", :feed).apply(3, () => {
     if taken == 5 {
       io.rename("s", "old")
       create("s", 2, 9)
@@ -324,7 +324,7 @@ test "a file that's put back during a command isn't stamped as new" {
   _ = apply("s", [:withdrawal(1)])
 
   var event: Event? = :withdrawal(2)
-  expect open("s").apply(7, () => {
+  expect open("s", :feed).apply(7, () => {
     io.open_to_write("s/sample.pages").write_at(0, backup)
     event.take()
   }) fails pages.Damaged { .. }
@@ -347,12 +347,12 @@ test "a feed whose withdrawal meets damage stops exports, and goes on to the sam
   damaged = copy contents[at..at + row_bytes]
 
   var taken = 30
-  _ = open("s").apply(batch_rows, () => {
+  _ = open("s", :feed).apply(batch_rows, () => {
     event = try events.get(taken)
     taken += 1
     event
   }) catch pages.Damaged(_) {
-    if events[taken - 1] is :withdrawal(_) { expect sample("s") fails }
+    if events[taken - 1] is :withdrawal(_) { expect sample("s") fails backlog.Stuck { .. } }
   }
 
   // A row may have been replaced without being read, and then there's nothing to put right.
@@ -363,6 +363,20 @@ test "a feed whose withdrawal meets damage stops exports, and goes on to the sam
   _ = apply("s", events[30..], batch_rows)
   expect sample("s") == model_sample(12, seed, events)
   expect_sound_files(events)
+}
+
+test "an export names a withdrawal that was cut short, if it meets damage in finishing it" {
+  create("s", 8, 1)
+  _ = apply("s", List.filled_by(8, at => trial(at + 1, 7)))
+  Disk.power_loss_after = 30
+  expect apply("s", [:withdrawal(7)], batch_rows: 2) fails io.Error { .. }
+  Disk.restart(0)
+
+  var contents = copy Fs.files["s/placements.pages"]
+  contents[4096] ^= 1
+  Fs.write_file("s/placements.pages", contents)
+  problem = "row 0 doesn't match its checksum, so participant 7's withdrawal is stuck"
+  expect sample("s") fails pages.Damaged { file: "s/placements.pages", problem }
 }
 
 test "a withdrawal stages no more than a batch at a time" {
@@ -387,7 +401,7 @@ test "whatever the events, a batch of them is saved before more are taken" {
 
   before = saved_events()
   var taken = 0
-  _ = open("s").apply(batch_rows, () => {
+  _ = open("s", :feed).apply(batch_rows, () => {
     expect before + taken - saved_events() <= batch_rows
     if taken == 50 { return none }
 
@@ -416,7 +430,7 @@ test "a feed that's partly saved goes on to the same sample, wherever the power 
   changes = each(0..=100)
   Disk.power_loss_after = changes
   var taken = 0
-  _ = open("s").apply(7, () => {
+  _ = open("s", :feed).apply(7, () => {
     event = try events.get(taken)
     taken += 1
     event
