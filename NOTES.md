@@ -30,8 +30,10 @@
 10. No command waits for whoever reads an export.
 
 ## Other rules
-- Withdrawing twice changes nothing. A participant who has no trials yet may withdraw, so a mistyped
-  number isn't noticed.
+- Withdrawing twice changes nothing. A participant who has no trials yet may withdraw. A mistyped number
+  that belongs to someone with trials isn't noticed.
+- A `withdraw` that's run again after a kill or damage says "already withdrawn" if the first had saved any
+  of its work. The rest has been finished by then.
 - The made-up platform may pick someone who has withdrawn already, so `withdrawals` can be fewer than
   `--withdraw-every` suggests.
 - `--active` and `--withdraw-every` decide the events and aren't saved, so a feed that's run again needs

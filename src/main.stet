@@ -61,12 +61,24 @@ fn feed(folder: Path, options: Feed) -> Ledger {
   sample.apply(options.batch, () => events.next())
 }
 
-fn withdraw(folder: Path, participant: ParticipantId) -> Ledger {
+// Returns the ledger from before the withdrawal, and the one from after it.
+fn withdraw(folder: Path, participant: ParticipantId) -> (Ledger, Ledger) {
   claim never uses Stdout
   claim never uses Log except [store.open]
 
   var event: store.Event? = :withdrawal(participant)
-  store.open(folder, :withdraw(participant)).apply(store.default_batch_rows, () => event.take())
+  sample = store.open(folder, :withdraw(participant))
+  before = copy sample.ledger
+  (before, sample.apply(store.default_batch_rows, () => event.take()))
+}
+
+// A withdrawal that took no trial may have been meant for someone else.
+fn warn_if_none_taken(participant: ParticipantId, before: Ledger, after: Ledger) {
+  if after.withdrawals == before.withdrawals {
+    io.print_error("sample: participant {participant} has already withdrawn")
+  } else if after.counts.population() == before.counts.population() {
+    io.print_error("sample: participant {participant} has no trials; check the number")
+  }
 }
 
 fn status(folder: Path) -> Ledger {
@@ -91,7 +103,11 @@ fn run(command: Command) {
   match command {
     :init(dir, options) => store.create(dir.path(), options.size, options.seed)
     :feed(dir, options) => print_status(feed(dir.path(), options))
-    :withdraw(dir, participant) => print_status(withdraw(dir.path(), participant))
+    :withdraw(dir, participant) => {
+      (before, after) = withdraw(dir.path(), participant)
+      print_status(after)
+      warn_if_none_taken(participant, before, after)
+    }
     :export(dir, options) => exports.write(dir.path(), options.out?.path())
     :status(dir) => print_status(status(dir.path()))
   }

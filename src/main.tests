@@ -89,13 +89,58 @@ test "a withdrawal is final, and doesn't reach an earlier export" {
     expect output_of("withdraw b 1")
       == "size 60\nseed 7\narrivals 50\n"
         + "refused 0\nwithdrawals 1\npopulation 25\nsampled 25\nunpaired 25\n"
-    expect output_of("withdraw b 3")
-      == "size 60\nseed 7\narrivals 50\n"
-        + "refused 0\nwithdrawals 2\npopulation 25\nsampled 25\nunpaired 25\n"
+    expect run_command("withdraw b 3") == CommandResult {
+      stdout: "size 60\nseed 7\narrivals 50\n"
+        + "refused 0\nwithdrawals 2\npopulation 25\nsampled 25\nunpaired 25\n",
+      stderr: "sample: participant 3 has no trials; check the number\n",
+    }
+
     expect output_of("feed b --until 150 --active 1 --batch 7")
       == "size 60\nseed 7\narrivals 150\n"
         + "refused 25\nwithdrawals 2\npopulation 100\nsampled 60\nunpaired 0\n"
     expect read_file("earlier.csv") == earlier
+  })
+}
+
+test "a withdrawal that takes no trial succeeds, with a warning" {
+  with_tool(() => {
+    _ = output_of("init m --size 5 --seed 7")
+    start = "size 5\nseed 7\narrivals 50\nrefused 0\n"
+    expect output_of("feed m --until 50 --active 1")
+      == start + "withdrawals 0\npopulation 50\nsampled 5\nunpaired 0\n"
+
+    one = start + "withdrawals 1\npopulation 50\nsampled 5\nunpaired 0\n"
+    two = start + "withdrawals 2\npopulation 25\nsampled 2\nunpaired 25\n"
+    for (participant, stdout, stderr) in [
+      (21, one, "sample: participant 21 has no trials; check the number\n"),
+      (21, one, "sample: participant 21 has already withdrawn\n"),
+      (1, two, ""),
+      (1, two, "sample: participant 1 has already withdrawn\n"),
+    ] {
+      expect run_command("withdraw m {participant}") == CommandResult { stdout, stderr }
+    }
+
+    expect output_of("feed m --until 100 --active 20")
+      == "size 5\nseed 7\narrivals 100\n"
+        + "refused 3\nwithdrawals 2\npopulation 72\nsampled 5\nunpaired 0\n"
+    expect output_of("export m") == """
+      trial,participant,data
+      64,18,task=flanker response_ms=602 answer=right
+      97,5,task=stroop response_ms=605 answer=right
+      34,2,task=flanker response_ms=532 answer=right
+      39,2,task=n-back response_ms=463 answer=right
+      81,14,task=stroop response_ms=531 answer=wrong
+
+      """
+  })
+}
+
+test "there's no warning for trials that weren't sampled, or for a withdrawal in a feed" {
+  with_tool(() => {
+    _ = output_of("init s --size 1")
+    _ = output_of("feed s --until 50 --active 1")  // Only one of the two has a trial in the sample.
+    for participant in [1, 2] { _ = output_of("withdraw s {participant}") }
+    _ = output_of("feed s --until 70 --active 5 --withdraw-every 1")
   })
 }
 
