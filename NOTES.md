@@ -4,11 +4,6 @@
 1. Should a withdrawal that's lost in another way stop exports too? Today only one that itself meets damage
    does. One that fails on a disk error, even a read, exits with 1 and may change nothing. So does a feed in
    which a *trial* meets damage, and the withdrawals in its unsaved batch are lost, as after a kill.
-2. Should a feed that's run again with another `--active` or `--withdraw-every` be refused? Today it goes
-   on with the new ones, and gives another sample without warning. Saving them would catch that, but the
-   README's example changes them on purpose.
-3. Should folders that may be skewed be refused, or warned of? Today they aren't. Nothing tells the first
-   version's from the next one's, so a warning would be given for some fair samples too.
 
 ## Rules that must always hold
 1. The same seed and commands give the same sample, whatever the batch and however often the process is
@@ -37,7 +32,8 @@
 - The made-up platform may pick someone who has withdrawn already, so `withdrawals` can be fewer than
   `--withdraw-every` suggests.
 - `--active` and `--withdraw-every` decide the events and aren't saved, so a feed that's run again needs
-  the same ones. `--batch` never changes the sample.
+  the same ones. With others it goes on, without warning, to another sample. `--batch` never changes the
+  sample.
 - A feed that's killed keeps each batch that it had committed, so it loses no more than the last.
 - A feed whose `--until` has been reached already does nothing, and succeeds.
 - `init` with the same size and seed leaves an existing sample as it is. With others it fails, as it
@@ -47,6 +43,7 @@
   sample. Any of them may have to finish a commit, so all of them need to be able to write there.
 - A command keeps to the folder that DIR named when it started, even if that's renamed meanwhile. The
   files in it can't be symbolic links.
+- `status` and `init` aren't refused on account of a stuck withdrawal.
 - An export is in the order of the slots. One that meets damage prints nothing, and exits with 1.
   `--out` can't be inside the sample's folder.
 - Erasing means overwriting in the files. What the file system keeps in freed blocks is out of reach.
