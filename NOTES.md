@@ -1,28 +1,31 @@
 # Notes
 
 ## Open questions
-1. Should a withdrawal that's lost in another way stop exports too? Today only one that itself meets damage
-   does. One that fails on a disk error, even a read, exits with 1 and may change nothing. So does a feed in
-   which a *trial* meets damage, and the withdrawals in its unsaved batch are lost, as after a kill.
+1. Should a log's withdrawals stop exports if ingest never gets to them? Today they don't, as in a feed. That
+   covers those after a bad row, and all of a log whose folder is too damaged to open, or that's refused on
+   account of a stuck withdrawal. Ingest exits with 1, and the log has to be sent again before exporting.
+2. Do a row's 1,000 bytes include its line ending? Today they don't, so LF and CRLF logs agree.
 
 ## Rules that must always hold
-1. The same seed and commands give the same sample, whatever the batch and however often the process is
-   killed.
+1. The same seed and events give the same sample, whatever the batch, however often the process is
+   killed, and however a log is split, resent or paused.
 2. A withdrawn trial never appears in an export that's made after the withdrawal, and no export is made
    while a withdrawal is stuck on damage.
 3. Each arrival is considered exactly once.
 4. The sample never exceeds its size.
-5. What's exported after a feed is a fair sample of the remaining trials that were fed: any two sets of
+5. What's exported after a feed or an ingest is a fair sample of the remaining trials: any two sets of
    equally many are equally likely to be it. For any seed and options, a trial's chance doesn't depend on
    whose it is, on its data, or on who else withdrew.
 6. What a command reported as done survives a kill or a power cut.
-7. Memory doesn't grow with the sample, or with the number of trials or participants.
+7. Memory doesn't grow with the sample or a log, or with the number of trials or participants.
 8. A withdrawal is final. A trial that arrives later from that participant is refused, so their number
    is kept for good, with none of their trials. Someone who consents again needs a new number.
 9. A withdrawal doesn't reach exports that were made before it. Whoever keeps an old export or a backup
    has to replace it. An export is the whole sample at one moment, and counts as made then, however much
    later it's read.
-10. No command waits for whoever reads an export.
+10. No command waits for whoever reads an export, or for whoever writes another command's log.
+11. No folder ever takes both real and made-up trials.
+12. No message quotes a trial's data, and no copy of a log is left on the disk.
 
 ## Other rules
 - Withdrawing twice changes nothing. A participant who has no trials yet may withdraw. A mistyped number
@@ -36,6 +39,15 @@
   sample.
 - A feed that's killed keeps each batch that it had committed, so it loses no more than the last.
 - A feed whose `--until` has been reached already does nothing, and succeeds.
+- In a log, any cell may be quoted, even in the header, and a number may have leading zeros. A line of
+  spaces isn't blank. A quote or a lone CR in an unquoted cell makes a bad row.
+- A log that's an ordinary file is read as far as it went when ingest began.
+- Withdrawals alone don't decide a folder's kind. The wrong command is refused even if it has nothing to
+  apply, and an ingest is refused before it waits for any input.
+- A withdrawal that's lost to a disk error, or to damage that a trial meets, doesn't stop exports.
+- When a log's withdrawal is stuck, the rows before it are saved. Another ingest may skip repeats, but is
+  refused at any event that would get ahead of that withdrawal. The ingest that finishes it goes on to its
+  log's end, ahead of any `withdraw` that was stuck behind it.
 - `init` with the same size and seed leaves an existing sample as it is. With others it fails, as it
   does if the folder has a sample's files but has lost its `state`, or has other data under their
   names.
