@@ -6,9 +6,19 @@
 import io
 import ./pages { Damaged }
 import ./slots { ParticipantId }
+import ./state { Kind }
 
 // What a sample is being opened for.
-pub type Purpose = status | export | feed | withdraw(ParticipantId)
+pub type Purpose = status | export | feed | ingest | withdraw(ParticipantId)
+
+// The kind of trials that it brings, if any.
+pub fn Purpose.kind(self) -> Kind? {
+  match self {
+    :feed => :made_up
+    :ingest => :real
+    :status | :export | :withdraw(_) => none
+  }
+}
 
 // - `turn`: they have to be finished in this order.
 // - `fed_after`: how many trials had arrived, if it came in a feed. They may not all be saved.
@@ -54,7 +64,7 @@ pub fn Backlog.check_turn(edit self, folder: io.Folder, arrivals: Size) {
   first = @withdrawals.first() else return
   match @purpose {
     :status | :export => return
-    :feed => if first.fed_after is not none { return }
+    :feed | :ingest => if first.fed_after is not none { return }
     :withdraw(participant) => {
       if participant == first.participant and arrivals >= (first.fed_after else 0) { return }
       @add(folder, participant, fed_after: none)

@@ -117,6 +117,8 @@ fn explain(refusal: store.Refusal) -> Text {
   match refusal {
     :no_sample => "there's no sample in that folder; make one with init"
     :other_sample(size, seed) => "that folder has a sample already, of size {size} and seed {seed}"
+    :other_kind(:real) => "that folder has real trials"
+    :other_kind(:made_up) => "that folder has made-up trials"
     :out_of_order(expected, found) => "trial {found} arrived before trial {expected}"
   }
 }

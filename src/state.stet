@@ -8,6 +8,8 @@ import ./pairing
 import ./slots { ParticipantId }
 import ./stamps { Marks, Stamp }
 
+pub type Kind = made_up | real
+
 // All that the engine knows, apart from what's in its tables.
 pub data Ledger {
   seed: Int,
@@ -19,6 +21,9 @@ pub data Ledger {
 
   // A withdrawal can be too large for one batch. No other event is applied until it's finished.
   leaving: ParticipantId? = none,
+
+  // What all of its arrivals are. This binds nothing until there has been one.
+  kind: Kind = :made_up,
 }
 
 // While `is_pending`, the patches have rows that may not have reached the tables' files.

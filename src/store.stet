@@ -12,7 +12,7 @@ import ./participants { Entry, entry_in }
 import ./placements { Placement }
 import ./slots { ParticipantId, Trial, TrialNumber }
 import ./soundness { Contents, counts_agree }
-import ./state { Ledger }
+import ./state { Kind, Ledger }
 
 pub type Event = trial(Trial) | withdrawal(ParticipantId)
 
@@ -26,6 +26,7 @@ const max_step_rows = 12
 pub type Refusal =
   | no_sample
   | other_sample(capacity: Int, seed: Int)
+  | other_kind(found: Kind)
   | out_of_order(expected: Int, found: Int)
 
 // Other processes wait for the folder until this is dropped. The folder is held open, since its
@@ -96,8 +97,9 @@ pub fn open(path: Path, purpose: Purpose, held: ProofOnly<Contents> = soundness.
   var stuck = backlog.open(folder, purpose)
   (ledger, opened) = {
     saved = files.load_state(folder) else fail Refusal.no_sample
+    kind = kind_for(purpose, saved.ledger)
     stuck.check_turn(folder, saved.ledger.arrivals)
-    (saved.ledger, files.open(folder, saved, held))
+    (Ledger { ..saved.ledger, kind }, files.open(folder, saved, held))
   } catch Damaged(damage) {
     fail stuck.record(folder, damage)
   }
@@ -114,6 +116,13 @@ pub fn open(path: Path, purpose: Purpose, held: ProofOnly<Contents> = soundness.
   }
 
   store
+}
+
+// Returns the kind that a command goes on with. It can only differ before the first arrival.
+fn kind_for(purpose: Purpose, saved: Ledger) -> Kind {
+  kind = purpose.kind() else saved.kind
+  if kind != saved.kind and saved.arrivals > 0 { fail Refusal.other_kind(saved.kind) }
+  kind
 }
 
 // Applies the events in order, and returns once they're all durable. Those that were applied before

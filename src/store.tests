@@ -176,6 +176,24 @@ test "a trial that would leave one out is refused" {
   expect open("s", :status).ledger.arrivals == 1
 }
 
+test "the first arrival decides a folder's kind for good, even if it's refused" {
+  (first, other, kind) =
+    each((Purpose.feed, Purpose.ingest, Kind.made_up), (Purpose.ingest, Purpose.feed, Kind.real))
+  create("s", 4, 1)
+  for (purpose, event) in [
+    (other, Event.withdrawal(7)),
+    (first, trial(1, 7)),
+    (Purpose.withdraw(8), Event.withdrawal(8)),
+  ] {
+    var unsent: Event? = event
+    _ = open("s", purpose).apply(1, () => unsent.take())
+  }
+
+  create("s", 4, 1)
+  expect open("s", other) fails Refusal.other_kind(kind)
+  expect open("s", first).ledger.refused == 1
+}
+
 test "creating a sample again keeps it, and another size or seed is refused" {
   expect open("s", :status) fails Refusal.no_sample
   create("s", 4, 1)
