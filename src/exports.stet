@@ -33,10 +33,11 @@ fn saved_at(out: Path) -> Path {
 
 // A save writes to a hidden file first. A signal would leave that, so it cancels the save instead,
 // and ends the program afterward.
-fn save(folder: Path, out: Path) {
+fn save(path: Path, out: Path) {
   claim never uses Stdout
   claim never uses Log except [store.open]
 
+  folder = store.find(path)
   source = Source { sample: store.open(folder, :export) }
   (_, received) = sockets.until_signal([:int, :term, :hup, :quit], forever, () => {
     // Unlike `io.save_or_print`, this refuses a pipe that has just taken the file's name.
@@ -46,10 +47,11 @@ fn save(folder: Path, out: Path) {
   if received is some(signal) { Signals.exit_with_signal(signal) }
 }
 
-fn private_copy(folder: Path) -> io.File {
+fn private_copy(path: Path) -> io.File {
   claim never uses Stdout
   claim never uses Log except [store.open]
 
+  folder = store.find(path)
   source = Source { sample: store.open(folder, :export) }
   {
     file = source.sample.create_unnamed_file()

@@ -3,7 +3,9 @@ import cli
 import io
 import system
 import ./backlog
+import ./event_log
 import ./exports
+import ./ingest
 import ./made_up
 import ./pages
 import ./pairing
@@ -15,9 +17,11 @@ import ./store
 type Command =
   | init(dir: cli.File, Init)  // make an empty sample
   | feed(dir: cli.File, Feed)  // feed it made-up trials, from where the last feed stopped
+  // apply an event log, or - for standard input
+  | ingest(dir: cli.File, file: cli.FileOrDash, Ingest)
   | withdraw(dir: cli.File, participant: ParticipantId)  // remove a participant's trials for good
-  | export(dir: cli.File, Export)  // print the sample as CSV
-  | status(dir: cli.File)  // print its counts
+  | export(dir: cli.File, Export)                        // print the sample as CSV
+  | status(dir: cli.File)                                // print its counts
 
 data Init {
   size: pairing.Capacity,  // the most trials that the sample holds
@@ -31,6 +35,10 @@ data Feed {
   batch: store.BatchRows = store.default_batch_rows,  // stage this many rows between writes
 }
 
+data Ingest {
+  batch: store.BatchRows = store.default_batch_rows,  // stage this many rows between writes
+}
+
 data Export {
   out: cli.File?,  // save it to this file, whole or not at all
 }
@@ -38,17 +46,26 @@ data Export {
 Command is cli.Cli
 Init is cli.Cli
 Feed is cli.Cli
+Ingest is cli.Cli
 Export is cli.Cli
 
 // An open store holds up every other command, and any output may have to wait for its reader. So
 // only these open one. None of them returns it, and none has a way to reach a reader.
-claim never uses store.open except [feed, withdraw, status, exports.save, exports.private_copy]
+claim never uses store.open except [
+  feed,
+  withdraw,
+  status,
+  exports.save,
+  exports.private_copy,
+  ingest.take_turn,
+]
 
-fn feed(folder: Path, options: Feed) -> Ledger {
+fn feed(path: Path, options: Feed) -> Ledger {
   claim never uses Stdout
   claim never uses Log except [store.open]
   claim before store.Store.apply(_, batch_rows, _) { batch_rows == options.batch }
 
+  folder = store.find(path)
   sample = store.open(folder, :feed)
   plan = made_up.Plan {
     seed: sample.ledger.seed,
@@ -62,11 +79,12 @@ fn feed(folder: Path, options: Feed) -> Ledger {
 }
 
 // Returns the ledger from before the withdrawal, and the one from after it.
-fn withdraw(folder: Path, participant: ParticipantId) -> (Ledger, Ledger) {
+fn withdraw(path: Path, participant: ParticipantId) -> (Ledger, Ledger) {
   claim never uses Stdout
   claim never uses Log except [store.open]
 
   var event: store.Event? = :withdrawal(participant)
+  folder = store.find(path)
   sample = store.open(folder, :withdraw(participant))
   before = copy sample.ledger
   (before, sample.apply(store.default_batch_rows, () => event.take()))
@@ -81,11 +99,11 @@ fn warn_if_none_taken(participant: ParticipantId, before: Ledger, after: Ledger)
   }
 }
 
-fn status(folder: Path) -> Ledger {
+fn status(path: Path) -> Ledger {
   claim never uses Stdout
   claim never uses Log except [store.open]
 
-  store.open(folder, :status).ledger
+  store.open(store.find(path), :status).ledger
 }
 
 fn print_status(ledger: Ledger) {
@@ -103,6 +121,11 @@ fn run(command: Command) {
   match command {
     :init(dir, options) => store.create(dir.path(), options.size, options.seed)
     :feed(dir, options) => print_status(feed(dir.path(), options))
+    :ingest(dir, file, options) => {
+      summary = ingest.run(dir.path(), file.path(), options.batch)
+      print_status(summary.ledger)
+      Console.print("skipped {summary.skipped}")
+    }
     :withdraw(dir, participant) => {
       (before, after) = withdraw(dir.path(), participant)
       print_status(after)
@@ -133,6 +156,10 @@ fn explain_stuck(stuck: backlog.Stuck) -> Text {
   "a withdrawal is stuck on damage; put that right, and run again {commands.join(", then ")}"
 }
 
+fn explain_bad_row(line: Int, problem: Str) -> Text {
+  "line {line}: {problem}; any later withdrawals weren't applied"
+}
+
 fn main() -> u8 {
   command = cli.read<Command>("sample") catch e { return cli.report(e) }
   run(command) catch e {
@@ -140,6 +167,9 @@ fn main() -> u8 {
       store.Refusal(refusal) => explain(refusal)
       backlog.Stuck(stuck) => explain_stuck(stuck)
       pages.Damaged(damage) => "{damage.file} is damaged: {damage.problem}"
+      event_log.BadRow(row) => explain_bad_row(row.line, row.problem.message)
+      ingest.Gap(gap) =>
+        explain_bad_row(gap.line, "expected trial {gap.expected}, so this row would leave a gap")
       exports.Refusal(:inside_sample) => "--out can't be inside the sample's folder"
       exports.Refusal(:no_room_for_copy(cause)) =>
         "there's no room for the export's temporary copy: {cause.unquoted()}"

@@ -7,22 +7,12 @@ import server/scenarios {
   power_loss, read_file, read_file_bytes, remove_file, run_command, set_disk_fault, start_command,
   write_file,
 }
+import ./helpers { expect_no_export, failure, invert_byte, names_in, output_of, report_of }
 import ./slots
 
 with scenarios
 
 fn with_tool(scene: fn()) { scenarios.run(main, autostart: false, scene) }
-
-// Runs a command that has to succeed, and returns what it printed.
-fn output_of(arguments: Str) -> Text {
-  result = run_command(arguments)
-  expect result.exit_code == 0 and result.stderr == ""
-  result.stdout
-}
-
-fn failure(message: Str) -> CommandResult {
-  CommandResult { exit_code: 1, stderr: "sample: {message}\n" }
-}
 
 // This also pins the random numbers, on which a sample that's already on disk depends.
 test "the README's example" {
@@ -198,8 +188,6 @@ test "an export that has no room for its copy says so, and prints nothing" {
   })
 }
 
-fn names_in(folder: Path) -> List<Text> { main_host().run_function(() => io.list_names(folder)) }
-
 test "wherever a printed export is killed, it leaves no trial behind" {
   (operation, loses_power) = (each(1..=60), each(false, true))
   with_tool(() => {
@@ -279,25 +267,6 @@ test "a file from before a withdrawal can't bring its trials back" {
     expect run_command("export s")
       == failure("s/{blamed} is damaged: it isn't from the same commit as the state file")
   })
-}
-
-// Damages a byte, or puts it right again.
-fn invert_byte(path: Str, at: Int) {
-  var contents = read_file_bytes(path) else panic("init made it")
-  contents[at] = ~contents[at]
-  write_file(path, contents)
-}
-
-// Expects that the sample in d exports nothing, on account of this participant.
-fn expect_no_export(participant: Int) {
-  write_file("x.csv", "old")
-  for command in ["export d", "export d --out x.csv"] {
-    result = run_command(command)
-    expect result.exit_code == 1 and result.stdout == ""
-    expect result.stderr.contains("participant {participant}'s withdrawal")
-  }
-
-  expect read_file("x.csv") == "old"
 }
 
 test "after a withdrawal fails on damage, its trials aren't exported" {
@@ -542,8 +511,6 @@ test "two commands at once act as if one ran after the other" {
 test "of two inits at once, one is refused" {
   with_tool(() => check_concurrent("init s --size 3", "init s --size 4", reads: ["status s"]))
 }
-
-fn report_of(folder: Str) -> Text { output_of("status {folder}") + output_of("export {folder}") }
 
 test "whenever its folder is renamed, an export that has opened it goes on" {
   operation = each(2..=60)

@@ -29,12 +29,11 @@ pub type Refusal =
   | other_kind(found: Kind)
   | out_of_order(expected: Int, found: Int)
 
-// Other processes wait for the folder until this is dropped. The folder is held open, since its
-// path could lead to another sample by the next commit.
+// Other processes wait for the folder until this is dropped.
 pub type Store {
   pub readonly ledger: Ledger,
   files: Files,
-  folder: io.Folder,
+  folder: read io.Folder,
   backlog: Backlog,
   lock: io.Lock,
 }
@@ -82,16 +81,21 @@ pub fn create(path: Path, capacity: Capacity, seed: Int) {
   files.create(folder, Ledger { seed, counts: pairing.Counts.new(capacity) })
 }
 
+// A command holds its folder open, since the path could lead to another sample by the next commit.
+pub fn find(path: Path) -> io.Folder {
+  io.Folder.open_to_edit(path) catch io.Error { reason: :missing, .. } { fail Refusal.no_sample }
+}
+
 // Waits for the folder, and finishes any commit or withdrawal that was cut short.
 // `held` is only for proofs, as in `files.open`.
-pub fn open(path: Path, purpose: Purpose, held: ProofOnly<Contents> = soundness.empty()) -> Store {
+pub fn open(
+  folder: io.Folder,
+  purpose: Purpose,
+  held: ProofOnly<Contents> = soundness.empty(),
+) -> Store {
   claim if succeeds { result.is_idle() and result.files.rows_held() == 0 }
   claim if succeeds and purpose is :export { result.may_export() }
   claim before Files.commit(batch, _) { batch.rows_held() <= default_batch_rows + max_step_rows }
-
-  folder = io.Folder.open_to_edit(path) catch io.Error { reason: :missing, .. } {
-    fail Refusal.no_sample
-  }
 
   lock = folder.lock()
   var stuck = backlog.open(folder, purpose)

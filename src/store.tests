@@ -10,7 +10,7 @@ fn trial(number: Int, participant: Int) -> Event {
 
 fn apply(folder: Path, events: [Event], batch_rows: Int = default_batch_rows) -> Ledger {
   var at = 0
-  open(folder, :feed).apply(batch_rows, () => {
+  open(find(folder), :feed).apply(batch_rows, () => {
     event = try events.get(at)
     at += 1
     event
@@ -19,7 +19,7 @@ fn apply(folder: Path, events: [Event], batch_rows: Int = default_batch_rows) ->
 
 fn sample(folder: Path) -> List<Trial> {
   var trials = List<Trial>()
-  open(folder, :export).each_trial(each => trials.push(each))
+  open(find(folder), :export).each_trial(each => trials.push(each))
   trials
 }
 
@@ -82,7 +82,8 @@ fn history(seed: Int, length: Int) -> List<Event> {
 
 // Reads the real files, which the proofs take on trust, and compares them with the events so far.
 fn expect_sound_files(events: [Event]) {
-  var store = open("s", :status), rows = List<slots.Slot>()
+  folder = find("s")
+  var store = open(folder, :status), rows = List<slots.Slot>()
   store.files.slots.each_row(slot => rows.push(slot))
   counts = store.ledger.counts
   expect rows.count(slot => slot is :trial(_)) == counts.sampled
@@ -173,29 +174,31 @@ test "a trial that would leave one out is refused" {
   create("s", 4, 1)
   _ = apply("s", [trial(1, 1)])
   expect apply("s", [trial(3, 1)]) fails Refusal.out_of_order(2, 3)
-  expect open("s", :status).ledger.arrivals == 1
+  folder = find("s")
+  expect open(folder, :status).ledger.arrivals == 1
 }
 
 test "the first arrival decides a folder's kind for good, even if it's refused" {
   (first, other, kind) =
     each((Purpose.feed, Purpose.ingest, Kind.made_up), (Purpose.ingest, Purpose.feed, Kind.real))
   create("s", 4, 1)
+  folder = find("s")
   for (purpose, event) in [
     (other, Event.withdrawal(7)),
     (first, trial(1, 7)),
     (Purpose.withdraw(8), Event.withdrawal(8)),
   ] {
     var unsent: Event? = event
-    _ = open("s", purpose).apply(1, () => unsent.take())
+    _ = open(folder, purpose).apply(1, () => unsent.take())
   }
 
   create("s", 4, 1)
-  expect open("s", other) fails Refusal.other_kind(kind)
-  expect open("s", first).ledger.refused == 1
+  expect open(folder, other) fails Refusal.other_kind(kind)
+  expect open(folder, first).ledger.refused == 1
 }
 
 test "creating a sample again keeps it, and another size or seed is refused" {
-  expect open("s", :status) fails Refusal.no_sample
+  expect sample("s") fails Refusal.no_sample
   create("s", 4, 1)
   _ = apply("s", [trial(1, 1)])
   create("s", 4, 1)
@@ -222,7 +225,8 @@ test "creating a sample overwrites nothing but zeros" (ending: List<u8>) {
 test "a feed keeps to its own sample when another takes the folder's name" {
   create("s", 4, 1)
   var taken = 0
-  _ = open("s", :feed).apply(3, () => {
+  folder = find("s")
+  _ = open(folder, :feed).apply(3, () => {
     if taken == 5 {
       io.rename("s", "old")
       create("s", 2, 9)
@@ -342,7 +346,8 @@ test "a file that's put back during a command isn't stamped as new" {
   _ = apply("s", [:withdrawal(1)])
 
   var event: Event? = :withdrawal(2)
-  expect open("s", :feed).apply(7, () => {
+  folder = find("s")
+  expect open(folder, :feed).apply(7, () => {
     io.open_to_write("s/sample.pages").write_at(0, backup)
     event.take()
   }) fails pages.Damaged { .. }
@@ -365,7 +370,7 @@ test "a feed whose withdrawal meets damage stops exports, and goes on to the sam
   damaged = copy contents[at..at + row_bytes]
 
   var taken = 30
-  _ = open("s", :feed).apply(batch_rows, () => {
+  _ = open(find("s"), :feed).apply(batch_rows, () => {
     event = try events.get(taken)
     taken += 1
     event
@@ -419,7 +424,8 @@ test "whatever the events, a batch of them is saved before more are taken" {
 
   before = saved_events()
   var taken = 0
-  _ = open("s", :feed).apply(batch_rows, () => {
+  folder = find("s")
+  _ = open(folder, :feed).apply(batch_rows, () => {
     expect before + taken - saved_events() <= batch_rows
     if taken == 50 { return none }
 
@@ -448,7 +454,7 @@ test "a feed that's partly saved goes on to the same sample, wherever the power 
   changes = each(0..=100)
   Disk.power_loss_after = changes
   var taken = 0
-  _ = open("s", :feed).apply(7, () => {
+  _ = open(find("s"), :feed).apply(7, () => {
     event = try events.get(taken)
     taken += 1
     event

@@ -1,0 +1,202 @@
+// These tests run the real main on a simulated machine.
+import server/scenarios {
+  CommandResult, check_all_or_nothing, check_concurrent, power_loss, run_command, write_file,
+}
+import ./helpers { failure, output_of, report_of }
+import ./made_up
+import ./main as tool
+
+with scenarios
+
+fn with_tool(scene: fn()) { scenarios.run(tool.main, autostart: false, scene) }
+
+const header = "event,trial,participant,data\n"
+
+fn send(folder: Str, rows: Str, options: Str = "") -> CommandResult {
+  run_command("ingest {folder} - {options}", input: header + rows)
+}
+
+fn bad_row(line: Int, problem: Str) -> CommandResult {
+  failure("line {line}: {problem}; any later withdrawals weren't applied")
+}
+
+test "overlapping logs, a gap and a half-written row" {
+  longest = "é".repeat(53)
+  with_tool(() => {
+    _ = output_of("init r --size 6 --seed 1")
+    write_file(
+      "day1.csv",
+      header + """
+        trial,1,42,"task=stroop, response_ms=512"
+        trial,2,7,"said ""left"", then right"
+        trial,3,42,task=flanker
+        trial,4,0," café
+        second line "
+        trial,5,9,task=n-back
+        trial,6,7,
+        trial,7,9,task=stroop
+        withdrawal,,42,
+        trial,8,42,too late
+
+        """,
+    )
+    expect output_of("ingest r day1.csv")
+      == "size 6\nseed 1\narrivals 8\nrefused 1\n"
+        + "withdrawals 1\npopulation 5\nsampled 4\nunpaired 2\nskipped 0\n"
+
+    day2 = "\u{feff}{header}" + """
+      trial,6,7,
+      withdrawal,,9,
+      trial,7,9,task=stroop
+      withdrawal,,42,
+      trial,8,42,too late
+      trial,9,11,{longest}
+      trial,10,9,too late
+      trial,11,9223372036854775807,=1+1
+      trial,11,5,not compared
+      trial,12,12,task=flanker
+
+
+      """
+    expect run_command("ingest r - --batch 2", input: day2.replace("\n", "\r\n")) == CommandResult {
+      stdout: "size 6\nseed 1\narrivals 12\nrefused 2\n"
+        + "withdrawals 2\npopulation 6\nsampled 5\nunpaired 1\nskipped 4\n",
+    }
+
+    day3 =
+      "trial,13,13,before the gap\nwithdrawal,,12,\ntrial,15,13,after the gap\nwithdrawal,,7,\n"
+    expect send("r", day3) == bad_row(4, "expected trial 14, so this row would leave a gap")
+    expect send("r", "trial,14,13,whole\ntrial,15,13,half writ")
+      == bad_row(3, "the last row has no line ending, and may be half written")
+    expect run_command("feed r --until 100 --withdraw-every 1")
+      == failure("that folder has real trials")
+    expect output_of("status r")
+      == "size 6\nseed 1\narrivals 14\nrefused 2\n"
+        + "withdrawals 3\npopulation 7\nsampled 6\nunpaired 0\n"
+    expect output_of("export r") == """
+      trial,participant,data
+      11,9223372036854775807,=1+1
+      2,7,"said ""left"", then right"
+      13,13,before the gap
+      4,0," café
+      second line "
+      9,11,{longest}
+      6,7,
+
+      """
+  })
+}
+
+// Returns the rows of a log that has a feed's events.
+fn rows_of_feed(seed: Int, until: Size) -> List<Text> {
+  plan = made_up.Plan { seed, until, active: 9, withdraw_every: 15 }
+  var events = made_up.Feed.new(plan, 0), rows = List<Text>()
+  while events.next() is some(event) {
+    rows.push(match event {
+      :trial(trial) => "trial,{trial.number},{trial.participant},{trial.data}\n"
+      :withdrawal(participant) => "withdrawal,,{participant},\n"
+    })
+  }
+
+  rows
+}
+
+// Makes an empty sample in s, and one in `fed` that has had the feed of `rows_of_feed`.
+fn make_empty_and_fed(seed: Int, until: Size) {
+  for folder in ["s", "fed"] { _ = output_of("init {folder} --size 12 --seed {seed}") }
+  _ = output_of("feed fed --until {until} --active 9 --withdraw-every 15")
+}
+
+type Batch = Int where it >= 10
+
+test "a log of a feed's events gives that feed's sample, however it's split and resent" (
+  seed: Int,
+  pieces: [(u8, u8); 3],
+  batch: Batch,
+) {
+  rows = rows_of_feed(seed, 100)
+  with_tool(() => {
+    make_empty_and_fed(seed, 100)
+    var sent = 0
+    for at, (start, more) in pieces {
+      from = start % (sent + 1)
+      to = if at == pieces.size - 1 { rows.size } else { sent + more % 50 }
+      repeats = rows[from..sent].count(row => row.starts_with("trial"))
+      result = send("s", rows[from..to].join(""), "--batch {batch}")
+      expect result == CommandResult { stdout: "{output_of("status s")}skipped {repeats}\n" }
+      sent = to
+    }
+
+    expect report_of("s") == report_of("fed")
+  })
+}
+
+test "whatever fails, sending a log again gives the sample of one that wasn't interrupted" {
+  with_tool(() => {
+    make_empty_and_fed(1, 40)
+    write_file("log.csv", header + rows_of_feed(1, 40).join(""))
+    _ = simulate(() => run_command("ingest s log.csv --batch 30"))
+    _ = output_of("ingest s log.csv")
+    power_loss()
+    expect report_of("s") == report_of("fed")
+  })
+}
+
+test "whatever fails, a folder's kind is saved with its first trial" {
+  with_tool(() => {
+    _ = output_of("init s --size 3")
+    log = "{header}trial,1,1,a\n"
+    check_all_or_nothing("ingest s -", input: log, reads: ["feed s --until 0", "export s"])
+  })
+}
+
+test "an ingest and another command at once act as if one ran after the other" {
+  other = each("ingest s -", "withdraw s 1", "feed s --until 3")
+  with_tool(() => {
+    _ = output_of("init s --size 3")
+    check_concurrent(
+      "ingest s -",
+      other,
+      reads: ["status s", "export s"],
+      first_input: "{header}trial,1,1,a\ntrial,2,2,b\n",
+      second_input: "{header}trial,1,1,a\n",
+    )
+  })
+}
+
+test "the first bad row is the one that stops a log, even if it's a repeat" {
+  (rows, problem) = each(
+    ("trial,1,x,a\ntrial,3,1,c\n", event_log.Problem.bad_participant.message),
+    ("trial,3,1,c\ntrial,1,x,a\n", "expected trial 2, so this row would leave a gap"),
+    ("trial,18446744073709551618,1,c\n", "expected trial 2, so this row would leave a gap"),
+  )
+
+  with_tool(() => {
+    _ = output_of("init s --size 3")
+    expect send("s", "trial,1,1,a\n{rows}trial,2,1,b\nwithdrawal,,1,\n") == bad_row(3, problem)
+    expect output_of("export s") == "trial,participant,data\n1,1,a\n"
+  })
+}
+
+test "a missing sample, file or header applies nothing" {
+  with_tool(() => {
+    expect send("s", "") == failure("there's no sample in that folder; make one with init")
+    _ = output_of("init s --size 3")
+    empty = output_of("status s")
+    expect run_command("ingest s log.csv") == failure("log.csv: no such file or folder")
+    expect run_command("ingest s -", input: "withdrawal,,1,\ntrial,1,1,a\n")
+      == bad_row(1, "the log has to begin with the header event,trial,participant,data")
+    expect send("s", "") == CommandResult { stdout: "{empty}skipped 0\n" }
+  })
+}
+
+const old_sample = embed "old_sample/"
+
+test "a folder from the first version has made-up trials" {
+  with_tool(() => {
+    for (name, contents) in old_sample { write_file("s/{name}", contents) }
+    before = report_of("s")
+    expect send("s", "withdrawal,,7,\n") == failure("that folder has made-up trials")
+    expect report_of("s") == before
+  })
+}
