@@ -4,9 +4,13 @@
 // while the sample is closed, and then opens it just to apply them. Each turn goes on from whatever
 // it finds there.
 import io
+import tasks
 import ./event_log { Row }
 import ./state { Ledger }
 import ./store { BatchRows }
+
+// A row may wait a second for more input. This leaves some of that for a busy machine.
+const max_wait = 500ms
 
 // `skipped` counts the trials that were repeats.
 pub data Summary { ledger: Ledger, skipped: Int }
@@ -39,8 +43,15 @@ fn rows_per_turn(batch_rows: BatchRows) -> Size { (batch_rows / 4).clamp(1 << 16
 
 // Returns whether the log has ended. After a failure, `rows` has all that came before it.
 fn gather(edit log: event_log.Reader, edit rows: List<Row>, max_rows: Size) -> Bool {
-  while rows.size < max_rows { rows.push(log.next() else return true) }
-  false
+  rows.push(log.next() else return true)
+
+  // The limit runs from the first row, so a trickle can't put off the turn.
+  tasks.limit_waits(max_wait, () => {
+    while rows.size < max_rows { rows.push(log.next() else return true) }
+    false
+  }) catch io.Error { reason: :busy | :canceled, .. } {
+    false
+  }
 }
 
 // Applies the rows as far as any gap, and returns once they're durable.

@@ -1,6 +1,7 @@
 // These tests run the real main on a simulated machine.
 import server/scenarios {
-  CommandResult, check_all_or_nothing, check_concurrent, power_loss, run_command, write_file,
+  CommandResult, check_all_or_nothing, check_concurrent, count_files_containing, main_host,
+  power_loss, run_command, start_command, write_file,
 }
 import ./helpers { failure, output_of, report_of }
 import ./made_up
@@ -198,5 +199,87 @@ test "a folder from the first version has made-up trials" {
     before = report_of("s")
     expect send("s", "withdrawal,,7,\n") == failure("that folder has made-up trials")
     expect report_of("s") == before
+  })
+}
+
+fn has_count(line: Str) -> Bool { output_of("status s").lines().has(line) }
+
+test "a live log's rows are saved within a second, wherever it stalls" {
+  log = "\u{feff}{header}trial,1,1,a\r\ntrial,2,2,\"é\r\n\"\"\"\r\n"
+  stall = each(0..log.size)
+  with_tool(() => {
+    _ = output_of("init s --size 3")
+    live = start_command("ingest s -")
+    live.type_bytes(log.bytes[..stall])
+    _ = tasks.sleep(1s)
+    expect has_count(if log.bytes[..stall].contains("a\r\n") { "arrivals 1" } else { "arrivals 0" })
+
+    live.type_bytes(log.bytes[stall..])
+    _ = tasks.sleep(1s)
+    live.signal(:kill)
+    expect output_of("export s") == "trial,participant,data\n1,1,a\n2,2,\"é\r\n\"\"\"\n"
+  })
+}
+
+test "a trickle doesn't put off saving a row" {
+  drop = each("\n", "0", "withdrawal,,2,\n")
+  with_tool(() => {
+    _ = output_of("init s --size 3")
+    live = start_command("ingest s -")
+    live.type_text("{header}trial,1,1,a\n")
+    for _ in 0..20 {
+      _ = tasks.sleep(50ms)
+      live.type_text(drop)
+    }
+
+    live.signal(:kill)
+    expect has_count("arrivals 1")
+  })
+}
+
+test "a live ingest goes on from what other commands did, in the folder that it began with" {
+  with_tool(() => {
+    _ = output_of("init s --size 9")
+    live = start_command("ingest s -")
+    live.type_text("{header}trial,1,1,secret\ntrial,1,1,secret\ntrial,2,")
+    _ = tasks.sleep(1s)
+    _ = output_of("withdraw s 1")
+    expect send("s", "trial,2,2,b\ntrial,3,3,c\n").exit_code == 0
+    main_host().run_function(() => io.rename("s", "moved"))
+    _ = output_of("init s --size 9")
+
+    live.type_text("2,secret\ntrial,4,1,secret\ntrial,5,2,e\n")
+    live.close_input()
+    expect live.wait_for_exit(1s) == 0
+    expect live.stdout() == "{output_of("status moved")}skipped 2\n"
+    expect output_of("export moved") == "trial,participant,data\n2,2,b\n3,3,c\n5,2,e\n"
+    expect has_count("arrivals 0") and count_files_containing("secret") == 0
+  })
+}
+
+test "an ingest is refused if a feed takes the folder while it waits, or before it waits" {
+  with_tool(() => {
+    _ = output_of("init s --size 3")
+    early = start_command("ingest s -")
+    _ = tasks.sleep(1s)
+    fed = output_of("feed s --until 1")
+    early.type_text("{header}withdrawal,,1,\ntrial,2,2,b\n")
+    for live in [early, start_command("ingest s -")] {
+      expect live.wait_for_exit(1s) == 1
+      expect live.stderr() == "sample: that folder has made-up trials\n"
+    }
+
+    expect output_of("status s") == fed
+  })
+}
+
+test "a bad row stops a live log without waiting for more of it" {
+  bad = each("trial,3,1,a\n", "trial,2,1,a\"b\n", "a".repeat(1001), "\"{"\n".repeat(1000)}")
+  with_tool(() => {
+    _ = output_of("init s --size 3")
+    live = start_command("ingest s -")
+    live.type_text("{header}trial,1,1,a\n{bad}")
+    expect live.wait_for_exit(1s) == 1 and live.stderr().contains("line 3:")
+    expect has_count("arrivals 1")
   })
 }
