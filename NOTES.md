@@ -2,8 +2,8 @@
 
 ## Open questions
 1. Should a log's withdrawals stop exports if ingest never gets to them? Today they don't, as in a feed. That
-   covers those after a bad row, and all of a log whose folder is too damaged to open, or that's refused on
-   account of a stuck withdrawal. Ingest exits with 1, and the log has to be sent again before exporting.
+   covers those after a bad row or a stuck withdrawal, and those in a log that's refused on account of one.
+   Ingest exits with 1, and the log has to be sent again before exporting.
 2. Do a row's 1,000 bytes include its line ending? Today they don't, so LF and CRLF logs agree.
 
 ## Rules that must always hold
@@ -44,7 +44,8 @@
 - A log that's an ordinary file is read as far as it went when ingest began.
 - Withdrawals alone don't decide a folder's kind. The wrong command is refused even if it has nothing to
   apply, and an ingest is refused before it waits for any input.
-- A withdrawal that's lost to a disk error, or to damage that a trial meets, doesn't stop exports.
+- A withdrawal that's lost to a disk error, or to damage that a trial meets, doesn't stop exports. Damage
+  that keeps an ingest from opening the sample is met by the first row that it has yet to apply or skip.
 - When a log's withdrawal is stuck, the rows before it are saved. Another ingest may skip repeats, but is
   refused at any event that would get ahead of that withdrawal. The ingest that finishes it goes on to its
   log's end, ahead of any `withdraw` that was stuck behind it.

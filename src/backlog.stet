@@ -6,30 +6,45 @@
 import io
 import ./pages { Damaged }
 import ./slots { ParticipantId }
-import ./state { Kind }
+import ./state { Kind, Ledger }
 
 // What a sample is being opened for.
-pub type Purpose = status | export | feed | ingest | withdraw(ParticipantId)
+pub type Purpose = status | export | feed | ingest(Ingest) | withdraw(ParticipantId)
+
+// - `begins_with`: who withdraws in the first row to be applied, if anyone does.
+// - `behind`: the stuck withdrawals that come after all of this log, and so don't hold it up.
+pub data Ingest { begins_with: ParticipantId? = none, behind: List<Withdrawal> = [] }
 
 // The kind of trials that it brings, if any.
 pub fn Purpose.kind(self) -> Kind? {
   match self {
     :feed => :made_up
-    :ingest => :real
+    :ingest(_) => :real
     :status | :export | :withdraw(_) => none
   }
 }
 
-// - `turn`: they have to be finished in this order.
-// - `fed_after`: how many trials had arrived, if it came in a feed. They may not all be saved.
-pub data Withdrawal { turn: Size, participant: ParticipantId, fed_after: Size? }
+// They have to be finished in the order of `turn`.
+pub data Withdrawal { turn: Size, participant: ParticipantId, source: Source }
+
+// Where a withdrawal came from, and how many events came before it. They may not all be saved.
+pub type Source =
+  | withdraw
+  | feed(arrivals: Size)
+  | log(arrivals: Size, withdrawals: Size)
+  | next_in_log  // The sample couldn't be opened, so it follows whatever is saved.
 
 // A command is refused on account of these withdrawals.
 pub data Stuck { withdrawals: List<Withdrawal> }
 
 fn Withdrawal.file_name(self) -> Text {
   name = "stuck-{@turn}-participant-{@participant}"
-  if @fed_after is some(trials) { "{name}-after-{trials}" } else { name }
+  match @source {
+    :withdraw => name
+    :feed(arrivals) => "{name}-after-{arrivals}"
+    :log(arrivals, withdrawals) => "{name}-after-{arrivals}-and-{withdrawals}"
+    :next_in_log => "{name}-next"
+  }
 }
 
 fn parse(file_name: Str) -> Withdrawal? {
@@ -37,7 +52,12 @@ fn parse(file_name: Str) -> Withdrawal? {
   parsed = Withdrawal {
     turn: try size_at(words, 1),
     participant: try ParticipantId.of(try words.get(3)?.to_int()),
-    fed_after: size_at(words, 5),
+    source: match words.size {
+      4 => :withdraw
+      5 => :next_in_log
+      6 => :feed(try size_at(words, 5))
+      else => :log(try size_at(words, 5), try size_at(words, 7))
+    },
   }
 
   if parsed.file_name() == file_name { parsed } else { none }
@@ -45,48 +65,87 @@ fn parse(file_name: Str) -> Withdrawal? {
 
 fn size_at(words: [Str], at: Size) -> Size? { Size.of(try words.get(at)?.to_int()) }
 
-pub type Backlog { purpose: Purpose, pub readonly withdrawals: List<Withdrawal> }
+// A stuck withdrawal that has to be an ingest's next change, once the sample has these counts.
+data Due { participant: ParticipantId, arrivals: Size, withdrawals: Size }
+
+pub type Backlog { purpose: Purpose, pub readonly withdrawals: List<Withdrawal>, due: Due? = none }
+
+pub fn list(folder: io.Folder) -> List<Withdrawal> {
+  folder.list_names().filter_map(name => parse(name)).sorted_by(each => each.turn)
+}
 
 // The folder has to stay locked for as long as the result is used.
 pub fn open(folder: io.Folder, purpose: Purpose) -> Backlog {
   claim if succeeds and purpose is :export { result.withdrawals.is_empty() }
 
-  withdrawals = folder.list_names().filter_map(name => parse(name)).sorted_by(each => each.turn)
+  withdrawals = list(folder)
   if purpose is :export and not withdrawals.is_empty() { fail Stuck { withdrawals } }
   Backlog { purpose, withdrawals }
 }
 
 // Refuses a change that would get ahead of the first stuck withdrawal, and so give another sample.
 // A `withdraw` that's refused is stuck too.
-pub fn Backlog.check_turn(edit self, folder: io.Folder, arrivals: Size) {
+pub fn Backlog.check_turn(edit self, folder: io.Folder, ledger: Ledger) {
   claim if succeeds { @withdrawals == old @withdrawals }
 
   first = @withdrawals.first() else return
   match @purpose {
     :status | :export => return
-    :feed | :ingest => if first.fed_after is not none { return }
+    :feed => if first.source is :feed(_) { return }
+    :ingest(ingest) => {
+      ahead = @withdrawals.first_where(each => not ingest.behind.has(each)) else return
+      @due = ahead.due_in_log(ledger)
+      if @due is not none { return }
+    }
     :withdraw(participant) => {
-      if participant == first.participant and arrivals >= (first.fed_after else 0) { return }
-      @add(folder, participant, fed_after: none)
+      is_early = first.source is :feed(arrivals) | :log(arrivals, _) and ledger.arrivals < arrivals
+      if participant == first.participant and not is_early { return }
+      @add(folder, participant, :withdraw)
     }
   }
 
   fail Stuck { withdrawals: @withdrawals }
 }
 
-// Records that a feed's withdrawal met this damage after so many trials, or else that the command
-// did, if it's a `withdraw`. Returns the failure to report.
+fn Withdrawal.due_in_log(self, ledger: Ledger) -> Due? {
+  (arrivals, withdrawals) = match @source {
+    :withdraw | :feed(_) => return none
+    :log(trials, others) => (trials, others)
+    :next_in_log => (ledger.arrivals, ledger.withdrawals)
+  }
+
+  Due { participant: @participant, arrivals, withdrawals }
+}
+
+// Any log may be sent while a withdrawal is stuck, even one that lacks it. So this is asked before
+// each new trial, and before each new withdrawal with its `leaver`.
+pub fn Backlog.check_change(self, ledger: Ledger, leaver: ParticipantId?) {
+  due = @due else return
+  is_ahead = match leaver {
+    none => ledger.withdrawals <= due.withdrawals
+    some(participant) => ledger.withdrawals == due.withdrawals and participant != due.participant
+  }
+
+  if ledger.arrivals >= due.arrivals and is_ahead { fail Stuck { withdrawals: @withdrawals } }
+}
+
+// Records that an event's withdrawal met this damage with the sample at that ledger, or else that
+// the command did, if it's a `withdraw` or begins with one. Returns the failure to report.
 pub fn Backlog.record(
   edit self,
   folder: io.Folder,
   take damage: Damaged,
-  event: (ParticipantId, Size)? = none,
+  event: (ParticipantId, Ledger)? = none,
 ) -> Damaged {
   {
-    if @purpose is :withdraw(participant) {
-      @add(folder, participant, fed_after: none)
-    } else if event is some((participant, arrivals)) {
-      @add(folder, participant, fed_after: arrivals)
+    match (@purpose, event) {
+      (:withdraw(participant), _) => @add(folder, participant, :withdraw)
+      (:feed, some((participant, ledger))) => @add(folder, participant, :feed(ledger.arrivals))
+      (:ingest(_), some((participant, ledger))) =>
+        @add(folder, participant, :log(ledger.arrivals, ledger.withdrawals))
+      (:ingest(Ingest { begins_with: some(participant), .. }), none) =>
+        @add(folder, participant, :next_in_log)
+      else => {}
     }
 
     damage
@@ -98,10 +157,10 @@ pub fn Backlog.record(
   }
 }
 
-fn Backlog.add(edit self, folder: io.Folder, participant: ParticipantId, fed_after: Size?) {
+fn Backlog.add(edit self, folder: io.Folder, participant: ParticipantId, source: Source) {
   if @withdrawals.all(each => each.participant != participant) {
     turn = (@withdrawals.last()?.turn else 0) + 1
-    @withdrawals.push(Withdrawal { turn, participant, fed_after })
+    @withdrawals.push(Withdrawal { turn, participant, source })
   }
 
   // One that's there already may be from a command that was killed before it synced the name.

@@ -5,7 +5,9 @@
 // it finds there.
 import io
 import tasks
+import ./backlog
 import ./event_log { Row }
+import ./pages { Damaged }
 import ./state { Ledger }
 import ./store { BatchRows }
 
@@ -18,21 +20,29 @@ pub data Summary { ledger: Ledger, skipped: Int }
 // The row at this line would leave out the expected trial.
 pub data Gap { line: Int, expected: Int }
 
+// `behind` is as in `backlog.Ingest`.
+type Target { folder: io.Folder, batch_rows: BatchRows, behind: List<backlog.Withdrawal> }
+
 // Reads standard input if there's no `log_path`.
 pub fn run(path: Path, log_path: Path?, batch_rows: BatchRows) -> Summary {
   var log = event_log.open(log_path)
   folder = store.find(path)
-  _ = take_turn(folder, [], batch_rows)  // The wrong folder is refused without waiting for input.
+  stuck = backlog.list(folder)
+  target = Target { folder, batch_rows, behind: stuck.filter(each => stuck.first() != each) }
+
+  // The wrong folder is refused without waiting for input. But damage is left for the first row to
+  // meet, since that may be a withdrawal.
+  _ = target.take_turn([]) catch Damaged(_) {}
 
   var skipped = 0
   loop {
     var rows = List<Row>()
     has_ended = gather(edit log, edit rows, rows_per_turn(batch_rows)) catch e {
-      _ = take_turn(folder, rows, batch_rows)
+      _ = target.take_turn(rows)
       fail e
     }
 
-    turn = take_turn(folder, rows, batch_rows)
+    turn = target.take_turn(rows)
     skipped += turn.skipped
     if has_ended { return Summary { ledger: turn.ledger, skipped } }
   }
@@ -55,13 +65,39 @@ fn gather(edit log: event_log.Reader, edit rows: List<Row>, max_rows: Size) -> B
 }
 
 // Applies the rows as far as any gap, and returns once they're durable.
-fn take_turn(folder: io.Folder, rows: [Row], batch_rows: BatchRows) -> Summary {
+fn Target.take_turn(self, rows: [Row]) -> Summary {
+  var last_taken: Size = 0
+  @apply(rows, edit last_taken) catch Damaged(damage) {
+    // Saving the rows before a stuck withdrawal leaves no room for another log's. If they can't be
+    // saved, it's still the withdrawal's damage that has to be reported.
+    if last_taken > 0 and rows[last_taken].event is :withdrawal(_) {
+      _ = @apply(rows[..last_taken], edit last_taken) catch _ {}
+    }
+
+    fail damage
+  }
+}
+
+// `last_taken` is the index of the row that the store has got to, even if it then fails.
+fn Target.apply(self, rows: [Row], edit last_taken: Size) -> Summary {
   claim never uses Stdout
   claim never uses Log except [store.open]
 
-  sample = store.open(folder, :ingest)
+  begins_with = if rows.first()?.event is some(:withdrawal(participant)) {
+    some(participant)
+  } else {
+    none
+  }
+
+  sample = store.open(@folder, :ingest(backlog.Ingest { begins_with, behind: @behind }))
   (usable, skipped) = survey(rows, sample.ledger.arrivals)
-  ledger = apply(sample, rows[..usable], batch_rows)
+  var next: Size = 0
+  ledger = sample.apply(@batch_rows, () => {
+    if next == usable { return none }
+    (last_taken, next) = (next, next + 1)
+    rows[last_taken].event
+  })
+
   if rows.get(usable) is some(row) { fail Gap { line: row.line, expected: ledger.arrivals + 1 } }
   Summary { ledger, skipped }
 }
@@ -76,13 +112,4 @@ fn survey(rows: [Row], arrivals: Size) -> (Size, Int) {
   }
 
   (rows.size, repeats)
-}
-
-fn apply(take sample: store.Store, rows: [Row], batch_rows: BatchRows) -> Ledger {
-  var taken = 0
-  sample.apply(batch_rows, () => {
-    row = try rows.get(taken)
-    taken += 1
-    row.event
-  })
 }

@@ -57,7 +57,7 @@ claim never uses store.open except [
   status,
   exports.save,
   exports.private_copy,
-  ingest.take_turn,
+  ingest.Target.apply,
 ]
 
 fn feed(path: Path, options: Feed) -> Ledger {
@@ -149,8 +149,12 @@ fn explain(refusal: store.Refusal) -> Text {
 fn explain_stuck(stuck: backlog.Stuck) -> Text {
   commands = stuck.withdrawals.map(each => {
     withdrawal = "participant {each.participant}'s withdrawal"
-    trials = each.fed_after else return withdrawal
-    "the feed with {withdrawal} after trial {trials}"
+    match each.source {
+      :withdraw => withdrawal
+      :feed(trials) => "the feed with {withdrawal} after trial {trials}"
+      :log(trials, _) => "the ingest with {withdrawal} after trial {trials}"
+      :next_in_log => "the ingest with {withdrawal}"
+    }
   })
 
   "a withdrawal is stuck on damage; put that right, and run again {commands.join(", then ")}"

@@ -102,7 +102,7 @@ pub fn open(
   (ledger, opened) = {
     saved = files.load_state(folder) else fail Refusal.no_sample
     kind = kind_for(purpose, saved.ledger)
-    stuck.check_turn(folder, saved.ledger.arrivals)
+    stuck.check_turn(folder, saved.ledger)
     (Ledger { ..saved.ledger, kind }, files.open(folder, saved, held))
   } catch Damaged(damage) {
     fail stuck.record(folder, damage)
@@ -170,8 +170,11 @@ pub fn Store.apply(take self, batch_rows: BatchRows, next_event: fn() -> Event?)
     store.commit_if_full(batch_rows)
     match take event {
       :trial(trial) => store.offer(trial)
-      :withdrawal(participant) => store.withdraw(participant, batch_rows) catch Damaged(damage) {
-        fail store.backlog.record(store.folder, damage, (participant, store.ledger.arrivals))
+      :withdrawal(participant) => {
+        start = copy store.ledger
+        store.withdraw(participant, batch_rows) catch Damaged(damage) {
+          fail store.backlog.record(store.folder, damage, (participant, start))
+        }
       }
     }
   }
@@ -275,6 +278,7 @@ fn Store.offer(edit self, take trial: Trial) {
     fail Refusal.out_of_order(@ledger.arrivals + 1, trial.number)
   }
 
+  @backlog.check_change(@ledger, leaver: none)
   @ledger.arrivals = trial.number
   participant = trial.participant
   var entry = @files.participants.get(participant)
@@ -391,6 +395,7 @@ fn Store.withdraw(edit self, participant: ParticipantId, batch_rows: BatchRows) 
   entry = @files.participants.get(participant)
   if entry.has_withdrawn { return }
 
+  @backlog.check_change(@ledger, participant)
   @files.participants.set(participant, Entry { ..entry, has_withdrawn: true })
   @ledger.withdrawals += 1
   @ledger.leaving = participant

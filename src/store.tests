@@ -179,8 +179,9 @@ test "a trial that would leave one out is refused" {
 }
 
 test "the first arrival decides a folder's kind for good, even if it's refused" {
+  ingest = Purpose.ingest(backlog.Ingest {})
   (first, other, kind) =
-    each((Purpose.feed, Purpose.ingest, Kind.made_up), (Purpose.ingest, Purpose.feed, Kind.real))
+    each((Purpose.feed, ingest, Kind.made_up), (ingest, Purpose.feed, Kind.real))
   create("s", 4, 1)
   folder = find("s")
   for (purpose, event) in [
