@@ -80,6 +80,8 @@ fn Target.take_turn(self, rows: [Row]) -> Summary {
 
 // `last_taken` is the index of the row that the store has got to, even if it then fails.
 fn Target.apply(self, rows: [Row], edit last_taken: Size) -> Summary {
+  claim never uses Stdin
+  claim never uses event_log.Reader.next
   claim never uses Stdout
   claim never uses Log except [store.open]
 

@@ -97,6 +97,15 @@ pub fn open(
   claim if succeeds and purpose is :export { result.may_export() }
   claim before Files.commit(batch, _) { batch.rows_held() <= default_batch_rows + max_step_rows }
 
+  // A feed or an ingest has its own kind, and a folder that has had an arrival keeps the saved one.
+  claim if succeeds and purpose is :feed { result.ledger.kind is :made_up }
+  claim if succeeds and purpose is :ingest(_) { result.ledger.kind is :real }
+  claim if succeeds {
+    any files.load_state(_) returned some(saved) {
+      saved.ledger.arrivals == 0 or result.ledger.kind == saved.ledger.kind
+    }
+  }
+
   lock = folder.lock()
   var stuck = backlog.open(folder, purpose)
   (ledger, opened) = {
@@ -143,6 +152,9 @@ pub fn Store.apply(take self, batch_rows: BatchRows, next_event: fn() -> Event?)
 
   claim if succeeds { Files.commit never failed }
 
+  // No event changes the folder's kind.
+  claim before Files.commit(_, saved) { saved.kind == (old self).ledger.kind }
+
   // Every event that's taken is acted on.
   claim after take_event(_) returned some(:trial(trial)) {
     fails or Store.offer(_, trial) returned _
@@ -165,7 +177,7 @@ pub fn Store.apply(take self, batch_rows: BatchRows, next_event: fn() -> Event?)
   var store = take self
   before = copy store.ledger
   while take_event(next_event) is some(event) {
-    invariant store.is_idle()
+    invariant store.is_idle() and store.ledger.kind == before.kind
 
     store.commit_if_full(batch_rows)
     match take event {
@@ -373,6 +385,7 @@ fn Store.withdraw(edit self, participant: ParticipantId, batch_rows: BatchRows) 
   }
 
   claim before Files.commit(batch, _) { batch.rows_held() <= batch_rows + max_step_rows }
+  claim before Files.commit(_, saved) { saved.kind == (old self).ledger.kind }
   claim if succeeds { Files.commit never failed }
 
   // No trial of theirs is left in any slot, and nobody else loses one.
@@ -411,6 +424,7 @@ fn Store.finish_withdrawal(edit self, batch_rows: BatchRows) {
   }
 
   claim before Files.commit(batch, _) { batch.rows_held() <= batch_rows + max_step_rows }
+  claim before Files.commit(_, saved) { saved.kind == (old self).ledger.kind }
   claim if succeeds { Files.commit never failed }
   claim if succeeds and @files.are_faithful() { (old self).files.are_faithful() }
   claim if succeeds and @files.are_faithful() and old @ledger.leaving is some(leaver) {
