@@ -48,7 +48,7 @@
   that keeps an ingest from opening the sample is met by the first row that it has yet to apply or skip.
 - When a log's withdrawal is stuck, the rows before it are saved. Another ingest may skip repeats, but is
   refused at any event that would get ahead of that withdrawal. The ingest that finishes it goes on to its
-  log's end, ahead of any `withdraw` that was stuck behind it.
+  log's end, ahead of any `withdraw` that was stuck behind it. If it's killed first, that `withdraw` is next.
 - `init` with the same size and seed leaves an existing sample as it is. With others it fails, as it
   does if the folder has a sample's files but has lost its `state`, or has other data under their
   names.
