@@ -325,10 +325,13 @@ test "a log's withdrawal that meets damage is stuck, and no other log gets ahead
 test "whatever else fails as a log meets damage, sending it again gives the same sample" {
   with_tool(() => {
     make_calm_and_d()
+    expect send("calm", second_day).exit_code == 0
     toggle_damage()
     _ = simulate(() => send("d", second_day))
+
+    // The simulation may cut the power after the next command too, so that has to be this one.
     toggle_damage()
-    for folder in ["calm", "d"] { expect send(folder, second_day).exit_code == 0 }
+    expect send("d", second_day).exit_code == 0
     expect report_of("d") == report_of("calm")
   })
 }
