@@ -1,10 +1,7 @@
 # Notes
 
 ## Open questions
-1. Should a log's withdrawals stop exports if ingest never gets to them? Today they don't, as in a feed. That
-   covers those after a bad row or a stuck withdrawal, and those in a log that's refused on account of one.
-   Ingest exits with 1, and the log has to be sent again before exporting.
-2. Do a row's 1,000 bytes include its line ending? Today they don't, so LF and CRLF logs agree.
+None.
 
 ## Rules that must always hold
 1. The same seed and events give the same sample, whatever the batch, however often the process is
@@ -15,17 +12,22 @@
 4. The sample never exceeds its size.
 5. What's exported after a feed or an ingest is a fair sample of the remaining trials: any two sets of
    equally many are equally likely to be it. For any seed and options, a trial's chance doesn't depend on
-   whose it is, on its data, or on who else withdrew.
+   whose it is, on its data, or on who else withdrew. That goes for a limited export too, so it's picked at
+   random from the whole sample.
 6. What a command reported as done survives a kill or a power cut.
 7. Memory doesn't grow with the sample or a log, or with the number of trials or participants.
 8. A withdrawal is final. A trial that arrives later from that participant is refused, so their number
    is kept for good, with none of their trials. Someone who consents again needs a new number.
 9. A withdrawal doesn't reach exports that were made before it. Whoever keeps an old export or a backup
-   has to replace it. An export is the whole sample at one moment, and counts as made then, however much
-   later it's read.
+   has to replace it. An export is the whole sample at one moment, or a limited one's part of that, and
+   counts as made then, however much later it's read.
 10. No command waits for whoever reads an export, or for whoever writes another command's log.
 11. No folder ever takes both real and made-up trials.
 12. No message quotes a trial's data, and no copy of a log is left on the disk.
+13. A limited export has exactly N trials, or all of them if there are fewer. Each is in the whole export at
+    that moment, and none comes twice.
+14. The same seed, events and N give the same limited export.
+15. Making a limited export never changes the sample, its counts or any later export.
 
 ## Other rules
 - Withdrawing twice changes nothing. A participant who has no trials yet may withdraw. A mistyped number
@@ -40,7 +42,10 @@
 - A feed that's killed keeps each batch that it had committed, so it loses no more than the last.
 - A feed whose `--until` has been reached already does nothing, and succeeds.
 - In a log, any cell may be quoted, even in the header, and a number may have leading zeros. A line of
-  spaces isn't blank. A quote or a lone CR in an unquoted cell makes a bad row.
+  spaces isn't blank. A quote or a lone CR in an unquoted cell makes a bad row. A row's 1,000 bytes don't
+  include its line ending.
+- A log's withdrawals that ingest never gets to don't stop exports. That covers those after a bad row or a
+  stuck withdrawal, and those in a log that's refused on account of one.
 - A log that's an ordinary file is read as far as it went when ingest began.
 - Withdrawals alone don't decide a folder's kind. The wrong command is refused even if it has nothing to
   apply, and an ingest is refused before it waits for any input.
@@ -59,6 +64,8 @@
 - `status` and `init` aren't refused on account of a stuck withdrawal.
 - An export is in the order of the slots. One that meets damage prints nothing, and exits with 1.
   `--out` can't be inside the sample's folder.
+- A limited export fails on any damage that the whole one would meet, even in a trial that it wouldn't pick.
+  It also fails if the slots have more or fewer trials than the counts say.
 - Erasing means overwriting in the files. What the file system keeps in freed blocks is out of reach.
 - To back up or restore, copy a whole folder while no command is running. A file that's copied in during a
   command is usually refused, but one from the last commit may pass with part of the next missing.
