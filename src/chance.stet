@@ -6,7 +6,7 @@ import random
 import ./slots { TrialNumber }
 
 // The order decides the numbers that a seed gives, so add a new purpose at the end.
-pub type Purpose = withdrawal | trial | sampling
+pub type Purpose = withdrawal | trial | sampling | selection
 
 const streams_per_purpose = (1 << 56) + 1  // one for each value of a Size
 

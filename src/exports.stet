@@ -5,6 +5,8 @@ import file_changes
 import file_details
 import io
 import sockets { Signals }
+import ./pairing { Capacity }
+import ./slots { Trial }
 import ./store { Store }
 
 pub type Refusal = inside_sample | no_room_for_copy(cause: io.Error)
@@ -13,15 +15,15 @@ pub type Refusal = inside_sample | no_room_for_copy(cause: io.Error)
 type Source { sample: Store }
   claim @sample.may_export()
 
-// Prints the sample as CSV, or sends it to `out`.
-pub fn write(folder: Path, out: Path?) {
+// Prints the sample as CSV, or sends it to `out`. With a limit, it picks only that many trials.
+pub fn write(folder: Path, out: Path?, limit: Capacity?) {
   if out is some(path) {
     target = saved_at(path)
     if io.is_within(target, folder) { fail Refusal.inside_sample }
-    if io.stat_no_follow(target)?.kind is none | some(:file) { return save(folder, path) }
+    if io.stat_no_follow(target)?.kind is none | some(:file) { return save(folder, path, limit) }
   }
 
-  csv_file = private_copy(folder)
+  csv_file = private_copy(folder, limit)
   io.save_or_print(out, add => csv_file.read_with(add))
 }
 
@@ -33,7 +35,7 @@ fn saved_at(out: Path) -> Path {
 
 // A save writes to a hidden file first. A signal would leave that, so it cancels the save instead,
 // and ends the program afterward.
-fn save(path: Path, out: Path) {
+fn save(path: Path, out: Path, limit: Capacity?) {
   claim never uses Stdout
   claim never uses Log except [store.open]
 
@@ -41,13 +43,13 @@ fn save(path: Path, out: Path) {
   source = Source { sample: store.open(folder, :export) }
   (_, received) = sockets.until_signal([:int, :term, :hup, :quit], forever, () => {
     // Unlike `io.save_or_print`, this refuses a pipe that has just taken the file's name.
-    io.save_with(out, add => source.add_csv(add)) catch io.Error { reason: :canceled, .. } {}
+    io.save_with(out, add => source.add_csv(limit, add)) catch io.Error { reason: :canceled, .. } {}
   })
 
   if received is some(signal) { Signals.exit_with_signal(signal) }
 }
 
-fn private_copy(path: Path) -> io.File {
+fn private_copy(path: Path, limit: Capacity?) -> io.File {
   claim never uses Stdout
   claim never uses Log except [store.open]
 
@@ -55,7 +57,11 @@ fn private_copy(path: Path) -> io.File {
   source = Source { sample: store.open(folder, :export) }
   {
     file = source.sample.create_unnamed_file()
-    file_changes.write_from(file, 0, (edit writer) => source.add_csv(line => writer.add(line)))
+    file_changes.write_from(
+      file,
+      0,
+      (edit writer) => source.add_csv(limit, line => writer.add(line)),
+    )
     file
   } catch io.Error(cause) {
     if cause.reason is :full | :too_large { fail Refusal.no_room_for_copy(cause) }
@@ -63,12 +69,18 @@ fn private_copy(path: Path) -> io.File {
   }
 }
 
-fn Source.add_csv(self, add: fn([u8]) fails io.Error) {
+fn Source.add_csv(self, limit: Capacity?, add: fn([u8]) fails io.Error) {
   add("trial,participant,data\n")
   var line = ""
-  @sample.each_trial(trial => {
-    line.clear()
-    csv.add_exact_row(edit line, ["{trial.number}", "{trial.participant}", trial.data], ',', :lf)
-    add(line)
-  })
+  match limit {
+    none => @sample.each_trial(trial => add_row(trial, edit line, add))
+    some(most) => @sample.each_picked_trial(most, trial => add_row(trial, edit line, add))
+  }
+}
+
+// `line` is a buffer that the rows share.
+fn add_row(trial: Trial, edit line: Text, add: fn([u8]) fails io.Error) {
+  line.clear()
+  csv.add_exact_row(edit line, ["{trial.number}", "{trial.participant}", trial.data], ',', :lf)
+  add(line)
 }

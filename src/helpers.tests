@@ -33,8 +33,8 @@ pub fn invert_byte(path: Str, at: Int) {
 // Expects that the sample in d exports nothing, on account of this participant.
 pub fn expect_no_export(participant: Int) {
   write_file("x.csv", "old")
-  for command in ["export d", "export d --out x.csv"] {
-    result = run_command(command)
+  for options in ["", "--out x.csv", "--limit 1", "--limit 1 --out x.csv"] {
+    result = run_command("export d {options}")
     expect result.exit_code == 1 and result.stdout == ""
     expect result.stderr.contains("participant {participant}'s withdrawal")
   }

@@ -40,7 +40,8 @@ data Ingest {
 }
 
 data Export {
-  out: cli.File?,  // save it to this file, whole or not at all
+  out: cli.File?,            // save it to this file, whole or not at all
+  limit: pairing.Capacity?,  // export only this many trials, picked at random
 }
 
 Command is cli.Cli
@@ -131,7 +132,7 @@ fn run(command: Command) {
       print_status(after)
       warn_if_none_taken(participant, before, after)
     }
-    :export(dir, options) => exports.write(dir.path(), options.out?.path())
+    :export(dir, options) => exports.write(dir.path(), options.out?.path(), options.limit)
     :status(dir) => print_status(status(dir.path()))
   }
 }

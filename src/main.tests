@@ -41,6 +41,13 @@ test "the README's example" {
       21,2,task=flanker response_ms=779 answer=right
 
       """
+    expect output_of("export trials --limit 3") == """
+      trial,participant,data
+      174,8,task=go-no-go response_ms=604 answer=right
+      131,8,task=n-back response_ms=697 answer=right
+      97,4,task=stroop response_ms=605 answer=right
+
+      """
   })
 }
 
@@ -57,6 +64,12 @@ test "a folder from the first version exports what it did, and can be fed furthe
       166,7,task=n-back response_ms=645 answer=right
       97,4,task=n-back response_ms=489 answer=right
       158,7,task=flanker response_ms=705 answer=right
+
+      """
+    expect output_of("export s --limit 2") == """
+      trial,participant,data
+      189,8,task=stroop response_ms=345 answer=right
+      166,7,task=n-back response_ms=645 answer=right
 
       """
 

@@ -139,8 +139,10 @@ fn encode<R: Row>(row: R, index: Size, edit zeroed: [u8]) {
   zeroed.store_le32(end, checksum(index, zeroed[..end]))
 }
 
+pub fn Table.damaged_file(self, problem: Str) -> Damaged { Damaged { file: @file.name, problem } }
+
 pub fn Table.damaged(self, index: Size, problem: Str) -> Damaged {
-  Damaged { file: @file.name, problem: "row {index} {problem}" }
+  @damaged_file("row {index} {problem}")
 }
 
 fn Table.decode(self, index: Size, bytes: [u8]) -> R {

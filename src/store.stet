@@ -10,6 +10,7 @@ import ./pages { Damaged, Link }
 import ./pairing { Capacity }
 import ./participants { Entry, entry_in }
 import ./placements { Placement }
+import ./selection { Selection }
 import ./slots { ParticipantId, Trial, TrialNumber }
 import ./soundness { Contents, counts_agree }
 import ./state { Kind, Ledger }
@@ -213,6 +214,24 @@ pub fn Store.each_trial<E>(self, visit: fn(Trial) fails E) {
   @files.slots.each_row(slot => if slot is :trial(trial) { visit(trial) })
 }
 
+// Visits `limit` of those trials, picked at random, or all of them if there are fewer.
+pub fn Store.each_picked_trial<E>(self, limit: Capacity, visit: fn(Trial) fails E) {
+  proved require @may_export()
+
+  var picks = Selection.new(@ledger.counts.sampled, limit)
+  @each_trial(trial => {
+    if picks.unseen == 0 { fail @miscounted() }
+    if picks.pick(draw(@ledger.seed, :selection, trial.number, picks.unseen)) { visit(trial) }
+  })
+
+  if picks.unseen > 0 { fail @miscounted() }
+}
+
+// A page from another commit can cause this, since its rows still match their checksums.
+fn Store.miscounted(self) -> Damaged {
+  @files.slots.damaged_file("it doesn't have the number of trials that the state file says")
+}
+
 // Makes a temporary file on the sample's disk, as `files.create_unnamed` does.
 pub fn Store.create_unnamed_file(self) -> io.File { files.create_unnamed(@folder) }
 
@@ -320,8 +339,8 @@ fn Store.offer(edit self, take trial: Trial) {
   prove if @files.are_faithful() { soundness.is_indexed(now) }
 }
 
-fn draw(seed: Int, number: TrialNumber, draws: Int) -> Int {
-  var rng = chance.generator(seed, :sampling, number)
+fn draw(seed: Int, purpose: chance.Purpose, number: TrialNumber, draws: Int) -> Int {
+  var rng = chance.generator(seed, purpose, number)
   rng.below(draws)
 }
 
@@ -343,7 +362,8 @@ fn Store.consider(edit self, take trial: Trial) -> Size? {
       }
   }
 
-  slot = match @ledger.counts.arrive(draw(@ledger.seed, trial.number, @ledger.counts.draws())) {
+  drawn = draw(@ledger.seed, :sampling, trial.number, @ledger.counts.draws())
+  slot = match @ledger.counts.arrive(drawn) {
     :skip => return none
     :append(_) => return @files.slots.push(:trial(trial))
     :replace(evicted) => evicted

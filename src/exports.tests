@@ -1,0 +1,87 @@
+// These tests run limited exports through the real main, on a simulated machine.
+import server/scenarios { CommandResult, read_file, read_file_bytes, run_command, write_file }
+import ./helpers { failure, invert_byte, output_of }
+import ./main as tool
+
+with scenarios
+
+fn with_tool(scene: fn()) { scenarios.run(tool.main, autostart: false, scene) }
+
+const header = "trial,participant,data\n"
+
+test "a limit that the sample doesn't exceed gives the whole export" {
+  log = """
+    event,trial,participant,data
+    trial,1,8,task=stroop
+    trial,2,4,"first line
+    second line"
+    trial,3,8,task=flanker
+    trial,4,6,"said ""left"", then right"
+    trial,5,4,
+    withdrawal,,8,
+
+    """
+  whole = header + """
+    2,4,"first line
+    second line"
+    4,6,"said ""left"", then right"
+    5,4,
+
+    """
+  with_tool(() => {
+    expect output_of("init q --size 5 --seed 2") == ""
+    expect output_of("export q --limit 3") == header
+    expect run_command("ingest q -", input: log) == CommandResult {
+      stdout: "size 5\nseed 2\narrivals 5\nrefused 0\n"
+        + "withdrawals 1\npopulation 3\nsampled 3\nunpaired 2\nskipped 0\n",
+    }
+
+    for limit in [3, 1_000_000, 1 << 56] { expect output_of("export q --limit {limit}") == whole }
+    expect output_of("export q --limit 4 --out few.csv") == "" and read_file("few.csv") == whole
+    expect output_of("export q") == whole
+  })
+}
+
+test "a limit that init wouldn't take as a size is a wrong command line" {
+  limit = each("0", "-1", "72057594037927937", "99999999999999999999", "1.5", "all", "")
+  with_tool(() => {
+    _ = output_of("init q --size 5 --seed 2")
+    result = run_command("export q --limit {limit}")
+    expect result.exit_code == 2 and result.stdout == "" and result.stderr.contains("limit")
+  })
+}
+
+fn expect_damaged(problem: Str) {
+  write_file("x.csv", "old")
+  for options in ["--limit 1", "--limit 3", "--limit 1 --out x.csv"] {
+    expect run_command("export s {options}") == failure("s/sample.pages is damaged: {problem}")
+  }
+
+  expect read_file("x.csv") == "old"
+}
+
+test "damage to any trial fails a limited export, whether or not it would be picked" {
+  row = each(0..3)
+  with_tool(() => {
+    _ = output_of("init s --size 3")
+    _ = output_of("feed s --until 3")
+    invert_byte("s/sample.pages", 4096 + 128 * row)
+    expect_damaged("row {row} doesn't match its checksum")
+  })
+}
+
+test "a limited export fails if the slots have more or fewer trials than were counted" {
+  (emptied, full) = each(("s", "other"), ("other", "s"))
+  with_tool(() => {
+    for folder in [emptied, full] {
+      _ = output_of("init {folder} --size 3")
+      _ = output_of("feed {folder} --until 3 --active 1")
+    }
+
+    _ = output_of("withdraw {emptied} 1")
+    own = read_file_bytes("s/sample.pages") else panic("init made it")
+    other = read_file_bytes("other/sample.pages") else panic("init made it")
+    write_file("s/sample.pages", own[..4096] + other[4096..])  // It keeps its stamp.
+    expect_damaged("it doesn't have the number of trials that the state file says")
+  })
+}
