@@ -1,6 +1,8 @@
 // These tests run limited exports through the real main, on a simulated machine.
-import server/scenarios { CommandResult, read_file, read_file_bytes, run_command, write_file }
-import ./helpers { failure, invert_byte, output_of }
+import server/scenarios {
+  CommandResult, check_all_or_nothing, read_file, read_file_bytes, run_command, write_file,
+}
+import ./helpers { failure, invert_byte, names_in, output_of, report_of }
 import ./main as tool
 
 with scenarios
@@ -48,6 +50,74 @@ test "a limit that init wouldn't take as a size is a wrong command line" {
     _ = output_of("init q --size 5 --seed 2")
     result = run_command("export q --limit {limit}")
     expect result.exit_code == 2 and result.stdout == "" and result.stderr.contains("limit")
+  })
+}
+
+type Few = Int where 1 <= it <= 12
+type Person = Int where 0 <= it <= 9
+
+// Data as it's written in both a log and an export.
+table Cell  | csv: Str {
+  plain     | "task=stroop"
+  empty     | ""
+  quoted    | `"said ""left"", then right"`
+  two_lines | "\"first line\n1,2,second line\""
+}
+
+test "a limited export is that many of the whole export's rows, in order" (
+  seed: Int,
+  size: Few,
+  limit: Few,
+  trials: List<(Person, Cell)>,
+  leaver: Person,
+) {
+  rows = List.filled_by(trials.size, at => "{at + 1},{trials[at].0},{trials[at].1.csv}\n")
+  events = rows.map(row => "trial,{row}").join("") + "withdrawal,,{leaver},\n"
+  with_tool(() => {
+    _ = output_of("init s --size {size} --seed {seed}")
+    expect run_command("ingest s -", input: "event,{header}{events}").exit_code == 0
+    (whole, few) = (output_of("export s"), output_of("export s --limit {limit}"))
+
+    sampled = rows_in(whole, rows)
+    picked = sampled.filter(row => few.contains("\n{row}"))
+    expect picked.size == min(limit, sampled.size) and few == header + picked.join("")
+    expect output_of("export s --limit {limit} --out x.csv") == "" and read_file("x.csv") == few
+  })
+}
+
+// Returns those of the rows that an export has, in its order.
+fn rows_in(export: Str, rows: [Text]) -> List<Text> {
+  found = rows.filter_map(row => (try export.find_bytes("\n{row}"), row))
+  found.sorted().map(((_, row)) => row)
+}
+
+test "a limited export changes no file, and another folder with the same events repeats it" {
+  with_tool(() => {
+    for folder in ["s", "colleague"] { _ = output_of("init {folder} --size 40 --seed 3") }
+    for until in [30, 60, 90] {
+      _ = output_of("feed s --until {until} --active 3 --withdraw-every 25 --batch 20")
+      before = files_in("s")
+      expect output_of("export s --limit 7") == output_of("export s --limit 7")
+      _ = output_of("export s --limit 5 --out x.csv")
+      expect files_in("s") == before
+    }
+
+    _ = output_of("feed colleague --until 90 --active 3 --withdraw-every 25")
+    expect report_of("s") == report_of("colleague")
+    expect output_of("export s --limit 7") == output_of("export colleague --limit 7")
+  })
+}
+
+fn files_in(folder: Path) -> List<(Text, List<u8>?)> {
+  names_in(folder).map(name => (name, read_file_bytes("{folder}/{name}")))
+}
+
+test "whatever fails, a limited export is saved whole or not at all" {
+  with_tool(() => {
+    _ = output_of("init s --size 5")
+    _ = output_of("feed s --until 9")
+    write_file("x.csv", "old")
+    check_all_or_nothing("export s --limit 2 --out x.csv")
   })
 }
 

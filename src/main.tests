@@ -505,11 +505,12 @@ test "whatever a feed left behind, a withdrawal erases its trials from every fil
 }
 
 // The first of each pair is paused at each of its file operations while the second runs.
-table Race       | first: Str         | second: Str {
-  two_feeds      | "feed s --until 5" | "feed s --until 7"
-  late_trials    | "feed s --until 5" | "withdraw s 1"
-  export_first   | "export s"         | "withdraw s 1"
-  withdraw_first | "withdraw s 1"     | "export s"
+table Race       | first: Str           | second: Str {
+  two_feeds      | "feed s --until 5"   | "feed s --until 7"
+  late_trials    | "feed s --until 5"   | "withdraw s 1"
+  export_first   | "export s"           | "withdraw s 1"
+  limited_first  | "export s --limit 1" | "withdraw s 1"
+  withdraw_first | "withdraw s 1"       | "export s"
 }
 
 test "two commands at once act as if one ran after the other" {
