@@ -91,6 +91,17 @@ fn rows_in(export: Str, rows: [Text]) -> List<Text> {
   found.sorted().map(((_, row)) => row)
 }
 
+// They wouldn't be if picking used the same draws that chose the trials' slots.
+test "the picks are spread evenly over the whole export" (seed: Int) {
+  with_tool(() => {
+    _ = output_of("init s --size 400 --seed {seed}")
+    _ = output_of("feed s --until 4000")
+    picked = Set.of(output_of("export s --limit 200").lines())
+    first_half = output_of("export s").lines()[1..=200].count(row => picked.has(row))
+    expect 70 <= first_half <= 130  // six standard deviations
+  })
+}
+
 test "a limited export changes no file, and another folder with the same events repeats it" {
   with_tool(() => {
     for folder in ["s", "colleague"] { _ = output_of("init {folder} --size 40 --seed 3") }

@@ -627,21 +627,29 @@ fn largest_excess(ranked: [Arrival], exported: Set<Int>) -> Int {
 type Batch = Int where it >= 200
 
 // Feeds the real command, and compares its export with all the trials that remain.
-fn expect_fair_export(seed: Int, active: Int, withdraw_every: Int?, batch: Batch) {
-  (size, until) = (200, 2000)
+fn expect_fair_export(
+  seed: Int,
+  active: Int,
+  withdraw_every: Int?,
+  batch: Batch,
+  size: Int = 200,
+  limit: Int? = none,
+) {
+  until = 2000
+  limited = if limit is some(n) { "--limit {n}" } else { "" }
   withdrawals = if withdraw_every is some(n) { "--withdraw-every {n}" } else { "" }
   var export = ""
   with_tool(() => {
     _ = output_of("init s --size {size} --seed {seed}")
     _ = output_of("feed s --until {until} --active {active} --batch {batch} {withdrawals}")
-    export = output_of("export s")
+    export = output_of("export s {limited}")
   })
 
   remaining = remaining_arrivals(made_up.Plan { seed, until, active, withdraw_every })
   rows = export.lines()[1..]
   exported = Set.of(rows.map(row => row.cut(',').0.to_int() else panic("it has a number")))
   expect remaining.count(arrival => exported.has(arrival.trial.number)) == rows.size
-  if remaining.size == until { expect rows.size == size }
+  if remaining.size == until { expect rows.size == (limit else size) }
 
   // By the Dvoretzky-Kiefer-Wolfowitz bound, a fair sample of n strays by more than the square root
   // of 11n less than once in a billion times.
@@ -665,4 +673,18 @@ test "for any seed and options, no kind of trial has more than its share of an e
 // Only a crowd leaves enough trials to tell, and generated options seldom pair one with this rate.
 test "an export is fair when someone withdraws before every trial" (seed: Int) {
   expect_fair_export(seed, active: 100_000, withdraw_every: 1, batch: store.default_batch_rows)
+}
+
+// The first slots would favor early trials, most of all in a large sample.
+test "a limited export is as fair as a whole one" (seed: Int) {
+  for size in [700, 2000] {
+    expect_fair_export(
+      seed,
+      active: 20,
+      withdraw_every: 200,
+      batch: store.default_batch_rows,
+      size: size,
+      limit: 200,
+    )
+  }
 }

@@ -35,3 +35,21 @@ grep -Ev '^[0-9]+,(500|120900),' before.csv | cmp after.csv -
       if (tenths[i] < 98700 || tenths[i] > 101300) { print "tenth " i " has " tenths[i]; exit 1 }
     }
   }'
+
+# A limited export is that many of the same rows, in order.
+"$PROGRAM" export s > whole.csv
+for limit in 1 200 999999 1000000; do
+  "$PROGRAM" export s --limit $limit --out few.csv
+  "$PROGRAM" export s --limit $limit | cmp few.csv -
+  [ "$(wc -l < few.csv)" -eq $((limit + 1)) ]
+  awk 'NR == FNR { picked[$0]; next } $0 in picked' few.csv whole.csv | cmp few.csv -
+done
+
+# It has a tenth from each tenth of the trials too.
+"$PROGRAM" export s --limit 100000 | awk -F, '
+  NR > 1 { tenths[int(($1 - 1) / 400000)]++ }
+  END {
+    for (i = 0; i < 10; i++) {
+      if (tenths[i] < 9530 || tenths[i] > 10470) { print "tenth " i " has " tenths[i]; exit 1 }
+    }
+  }'
