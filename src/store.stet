@@ -218,14 +218,26 @@ pub fn Store.each_trial<E>(self, visit: fn(Trial) fails E) {
 pub fn Store.each_picked_trial<E>(self, limit: Capacity, visit: fn(Trial) fails E) {
   proved require @may_export()
 
+  claim if succeeds {
+    visit_picked.calls.size == min(limit, @ledger.counts.sampled)
+  } except [visit]
+
+  claim never uses files except [files.read, visit]
+  claim never uses Random except [visit]
+
   var picks = Selection.new(@ledger.counts.sampled, limit)
   @each_trial(trial => {
     if picks.unseen == 0 { fail @miscounted() }
-    if picks.pick(draw(@ledger.seed, :selection, trial.number, picks.unseen)) { visit(trial) }
+    if picks.pick(draw(@ledger.seed, :selection, trial.number, picks.unseen)) {
+      visit_picked(trial, visit)
+    }
   })
 
   if picks.unseen > 0 { fail @miscounted() }
 }
+
+// As with `take_event`, this gives a claim a name for the calls.
+fn visit_picked<E>(trial: Trial, visit: fn(Trial) fails E) { visit(trial) }
 
 // A page from another commit can cause this, since its rows still match their checksums.
 fn Store.miscounted(self) -> Damaged {
