@@ -41,6 +41,8 @@ test "the README's example" {
       21,2,task=flanker response_ms=779 answer=right
 
       """
+    expect output_of("export trials --limit 1")
+      == "trial,participant,data\n131,8,task=n-back response_ms=697 answer=right\n"
     expect output_of("export trials --limit 3") == """
       trial,participant,data
       174,8,task=go-no-go response_ms=604 answer=right
