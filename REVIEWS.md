@@ -1,5 +1,106 @@
 # Reviews
 
+## 2027-01-08, at b2304f3: a second look at the same code
+
+Four more bugs. Three are in the order of stuck withdrawals, and so need damage. The fourth is an exit code.
+The three bugs in the review below are still open.
+
+The inputs share these lines, and `flip FILE N` flips a bit of byte N, or flips it back:
+
+    log() { printf '%s\n' event,trial,participant,data "$@"; }
+    new() { sample init $1 --size 4; log trial,1,1,a trial,2,2,b trial,3,3,c trial,4,4,d | sample ingest $1 -; }
+
+### Bugs, worst first
+
+**1. A `withdraw` that gets stuck while a log is being resent stops that ingest partway.**
+
+    new u; flip u/sample.pages 4100
+    log withdrawal,,1, | sample ingest u -   # exit 1: stuck
+    flip u/sample.pages 4100
+    { log; sleep 1; echo withdrawal,,1,; sleep 1; echo withdrawal,,2,; } | sample ingest u - &
+    sleep 0.5; sample withdraw u 3; wait     # The withdraw is stuck behind the log, as it should be.
+    sample withdraw u 3; sample export u
+
+- Right: the ingest succeeds, and only trial 4 is exported. NOTES.md says "The ingest that finishes it goes on to
+  its log's end, ahead of any `withdraw` that was stuck behind it." It does if the `withdraw` came before it began.
+- Seen: the ingest finishes participant 1's withdrawal, and exits with 1 without applying participant 2's. It and
+  `export` then ask only for "participant 3's withdrawal", not for the log. After that, `export` exits with 0 and
+  has `2,2,b`, a trial of someone who withdrew in the log. An ordinary file of 6 million rows did the same.
+
+**2. If a resent log meets a second damaged row, `export` lists the commands in the wrong order.**
+
+    log withdrawal,,1, withdrawal,,2, trial,5,5,e trial,6,6,f trial,7,7,g trial,8,8,h > day2.csv
+    new s; flip s/sample.pages 4100; flip s/sample.pages 4230
+    sample ingest s day2.csv; sample withdraw s 3   # Both are stuck, and only row 0 is reported.
+    flip s/sample.pages 4100
+    sample ingest s day2.csv                        # exit 1: row 1
+    flip s/sample.pages 4230
+    sample export s                                 # participant 3's withdrawal, "then the ingest"
+    sample withdraw s 3; sample ingest s day2.csv; sample export s
+
+- Right: the ingest is still listed first, and the export has trials 6, 5 and 8, as it does with no damage.
+  README.md says that after the reruns, in the order listed, "The sample is then what it would have been."
+- Seen: trials 7, 5, 6 and 8, with `unpaired 0` instead of 1, and no warning.
+- Also, after that last `withdraw`, a log of just trials 5 to 8 is applied with exit 0, while participant 2's
+  withdrawal after trial 4 is still stuck. NOTES.md says that it's "refused at any event that would get ahead".
+
+**3. An ingest that starts while one stuck `withdraw` is being rerun gets ahead of the next one.**
+
+    sample init v --size 1000001
+    { log trial,1,2,b; seq -f 'trial,%.0f,1,a' 2 1000000; } | sample ingest v -
+    flip v/state 10; sample withdraw v 1; sample withdraw v 2; flip v/state 10   # Both are stuck.
+    sample withdraw v 1 & sleep 0.2; log trial,1000001,2,late | sample ingest v -; wait
+    sample withdraw v 2
+
+- Right: the ingest is refused, as it is if it starts before or after `withdraw v 1`. README.md says "Other
+  feeds, logs and withdrawals are refused too". Sent again at the end, its trial would count as `refused`.
+- Seen: it exits with 0, and samples a new trial of participant 2, whose withdrawal is stuck. The last line erases
+  that trial, but leaves `refused 0`. A live ingest that's restarted whenever it fails could meet this.
+
+**4. A command that can't print its counts exits with 101.**
+
+    new z; sample withdraw z 1 > /dev/full
+
+- Right: exit 1 and a `sample:` message, as from `export z > /dev/full`. README.md allows only 0, 1 and 2.
+- Seen: "The program couldn't write its standard output", and 101, also from `feed`, `ingest` and `status`. The
+  work was saved. It would happen to a job whose output goes to a file on a full disk.
+
+### For the owner to decide
+
+Each of these was seen, and is either a named gap or not ruled out. The earlier review has others.
+
+- **A withdrawal that meets a bad sector or a full disk doesn't stop exports,** though one flipped bit does.
+  `withdraw` exits with 1, and the next export has those trials.
+- **Restoring a whole backup undoes later withdrawals,** and nothing in the folder says whose they were. README.md
+  says to repeat them, but one that was made with `withdraw` is in no log.
+- **A kill can change the sample.** Kill a resent log just after its stuck withdrawal, with a `withdraw` stuck
+  behind it. The `withdraw` then has to go first, and the export is bug 2's. NOTES.md allows this, but SPEC.md doesn't.
+- **`cat day1.csv day2.csv | sample ingest s -` stops at the second header,** with "the event isn't trial or
+  withdrawal". The second day's withdrawals aren't applied, and exports go on.
+- **A copy made with hard links (`cp -al`) isn't a backup.** One withdrawal in the copy left the original refused
+  as damaged.
+- **A first-version folder exports its skewed sample without warning.** In one, the mean participant number was
+  about 4,800, against about 52,000 in a fair one.
+
+One small thing: if a log begins with a withdrawal that succeeds, and a later one is stuck after part of it was
+saved, `export` names both participants as stuck.
+
+### Tried, with nothing else found
+
+- About 5,600 runs with a kill, EIO, ENOSPC or EINTR at one real system call, at nearly every file operation of `init`,
+  `feed`, `ingest`, `withdraw` and both kinds of export. None wrongly succeeded. Each rerun, in a copy of the
+  folder, gave the right sample, and left no hidden file or withdrawn data.
+- Four older versions, built from the history and killed at each write of an `init` or a feed. This version
+  finished their work, with the same sample.
+- Kills with journals of 476 MB and 4.8 GB, from a huge `--batch`. Both were recovered exactly.
+- Logs from a socket, a reset connection, a terminal, a non-blocking pipe, `<(zcat …)` and a disk whose reads outlast
+  the half second. Closed standard streams, a limit on file size, and odd paths and numbers on the command line.
+- A live log of 42 million trials, whose memory and open files stayed level. Six ingests of one log at once, beside
+  exports to one file. Withdrawals during an ingest into 20 million slots, which got in within a few of its turns.
+- 2 million participants whose numbers share their low 40 bits (24 s), and 3 million trials with a withdrawal
+  before each (42 s).
+- Whether trials a fixed distance apart are sampled or picked together, within a seed and across five. They aren't.
+
 ## 2027-01-08, at ab8a9ae
 
 Three bugs. Each needs damage, or a log that's overwritten while in use. None was found in `export --limit`.
