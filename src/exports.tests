@@ -166,3 +166,40 @@ test "a limited export fails if the slots have more or fewer trials than were co
     expect_damaged("it doesn't have the number of trials that the state file says")
   })
 }
+
+const every_kind: List<Text> = [
+  "",
+  "--limit 1",
+  "--limit 4",
+  "--out x.csv",
+  "--limit 1 --out x.csv",
+]
+
+fn send(rows: Str) {
+  expect run_command("ingest s -", input: "event,{header}{rows}").exit_code == 0
+}
+
+fn bytes_of(name: Str) -> List<u8> { read_file_bytes("s/{name}") else panic("init made it") }
+
+test "a page of slots from before a withdrawal can't bring its trial back" {
+  later = each("", "trial,5,5,e\n")
+  with_tool(() => {
+    _ = output_of("init s --size 4 --seed 1")
+    send("trial,1,1,a\ntrial,2,2,b\ntrial,3,3,c\ntrial,4,4,d\n")
+    backup = bytes_of("sample.pages")
+    _ = output_of("withdraw s 1")
+    send(later)
+    (right, whole) = (bytes_of("sample.pages"), output_of("export s"))
+
+    write_file("s/sample.pages", right[..4096] + backup[4096..8192])
+    write_file("x.csv", "old")
+    for options in every_kind {
+      expect run_command("export s {options}")
+        == failure("s/sample.pages is damaged: row 0 has a trial that was withdrawn")
+    }
+
+    expect read_file("x.csv") == "old"
+    write_file("s/sample.pages", right)
+    expect output_of("export s") == whole
+  })
+}
