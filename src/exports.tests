@@ -203,3 +203,73 @@ test "a page of slots from before a withdrawal can't bring its trial back" {
     expect output_of("export s") == whole
   })
 }
+
+type Step = trial(Person) | withdrawal(Person)
+
+// Sends the steps as a log. Each trial's data says whose it is.
+fn send_steps(steps: [Step], edit arrivals: Int) {
+  var rows = ""
+  for step in steps {
+    match step {
+      :trial(person) => {
+        arrivals += 1
+        rows.add("trial,{arrivals},{person},by {person}.\n")
+      }
+      :withdrawal(person) => rows.add("withdrawal,,{person},\n")
+    }
+  }
+
+  send(rows)
+}
+
+// Puts back from a backup those of a file's first rows that are marked, and leaves its stamp.
+fn restore_rows(name: Str, backup: [u8], row_bytes: Size, is_old: [Bool]) {
+  var contents = bytes_of(name)
+  for row in 0..is_old.size {
+    at = 4096 + row * row_bytes
+    if is_old[row] {
+      contents[at..at + row_bytes].copy_from(backup[at..at + row_bytes])
+    }
+  }
+
+  write_file("s/{name}", contents)
+}
+
+test "whichever rows come from a backup, an export fails if any trial in the slots was withdrawn" (
+  seed: Int,
+  earlier: List<Step>,
+  later: List<Step>,
+  leaver: Person,
+  old_slots: [Bool; 4],
+  old_participants: [Bool; 10]?,
+) {
+  first = List.filled_by(10, person => Step.trial(person)) + earlier
+  second = [Step.withdrawal(leaver)] + later
+  withdrawn = List
+    .filled_by(10, person => person)
+    .filter(person => { (first + second).has(:withdrawal(person)) })
+
+  with_tool(() => {
+    _ = output_of("init s --size 4 --seed {seed}")
+    var arrivals = 0
+    send_steps(first, edit arrivals)
+    (slots, participants) = (bytes_of("sample.pages"), bytes_of("participants.pages"))
+    send_steps(second, edit arrivals)
+
+    restore_rows("sample.pages", slots, 128, old_slots)
+    if old_participants is some(is_old) {
+      restore_rows("participants.pages", participants, 64, is_old)
+    }
+
+    if withdrawn.any(person => bytes_of("sample.pages").contains("by {person}.")) {
+      for options in every_kind {
+        result = run_command("export s {options}")
+        expect result.exit_code == 1 and result.stdout == "" and result.stderr.contains("damaged")
+      }
+
+      expect read_file("x.csv") is none
+    } else if old_participants is none {
+      expect run_command("export s").exit_code == 0
+    }
+  })
+}
