@@ -154,9 +154,10 @@ test "damage to any trial fails a limited export, whether or not it would be pic
 test "a limited export fails if the slots have more or fewer trials than were counted" {
   (emptied, full) = each(("s", "other"), ("other", "s"))
   with_tool(() => {
-    for folder in [emptied, full] {
+    for (folder, person) in [(emptied, 1), (full, 2)] {
       _ = output_of("init {folder} --size 3")
-      _ = output_of("feed {folder} --until 3 --active 1")
+      rows = List.filled_by(3, at => "trial,{at + 1},{person},a\n").join("")
+      expect run_command("ingest {folder} -", input: "event,{header}{rows}").exit_code == 0
     }
 
     _ = output_of("withdraw {emptied} 1")
@@ -271,5 +272,20 @@ test "whichever rows come from a backup, an export fails if any trial in the slo
     } else if old_participants is none {
       expect run_command("export s").exit_code == 0
     }
+  })
+}
+
+test "an export needs the rows of those who withdrew, but not everyone else's" {
+  row = each(0..3)
+  with_tool(() => {
+    _ = output_of("init s --size 3")
+    send("trial,1,1,a\ntrial,2,2,b\ntrial,3,3,c\nwithdrawal,,2,\n")
+    invert_byte("s/participants.pages", 4096 + 64 * row)
+    expect run_command("export s")
+      == if row == 1 {
+        failure("s/participants.pages is damaged: row 1 doesn't match its checksum")
+      } else {
+        CommandResult { stdout: "{header}1,1,a\n3,3,c\n" }
+      }
   })
 }

@@ -166,7 +166,8 @@ pub fn Table.get(edit self, index: Size) -> R {
   row
 }
 
-fn Table.read(self, index: Size) -> R {
+// Like `get`, but proofs know nothing of the result.
+pub fn Table.read(self, index: Size) -> R {
   if index >= @size { fail @damaged(index, "is past the end") }
   if @staged.get(index) is some(row) { return row }
   bytes = @file.read_exact(offset_of<R>(index), R.row_bytes) else fail @damaged(index, "is missing")
@@ -263,10 +264,13 @@ pub fn Table.write(self, patch: Patch, stamp: Stamp) {
 }
 
 // Visits every row in order, reading a run of pages at a time. A cancel stops it between runs.
-pub fn Table.each_row<R, E>(self, visit: fn(R) fails E) {
+pub fn Table.each_row<R, E>(self, visit: fn(R) fails E) { @scan(visit, damage => fail damage) }
+
+// Like `each_row`, but it goes on past a row that can't be read, unless `on_damage` fails.
+pub fn Table.scan<R, E>(self, visit: fn(R) fails E, on_damage: fn(Damaged) fails E) {
   require @staged.is_empty()
 
-  claim before io.File.read_at(_, _, into) { into.size <= 1 << 20 } except [visit]
+  claim before io.File.read_at(_, _, into) { into.size <= 1 << 20 } except [visit, on_damage]
 
   var buffer = List.filled(max_run_pages * page_bytes, u8(0)), first = 0
   while first < @size {
@@ -277,8 +281,15 @@ pub fn Table.each_row<R, E>(self, visit: fn(R) fails E) {
     found = @file.read_at(start, edit buffer)
     for index in first..end {
       offset = offset_of<R>(index) - start
-      if offset + R.row_bytes > found { fail @damaged(index, "is missing") }
-      visit(@decode(index, buffer[offset..offset + R.row_bytes]))
+      row = {
+        if offset + R.row_bytes > found { fail @damaged(index, "is missing") }
+        @decode(index, buffer[offset..offset + R.row_bytes])
+      } catch damage {
+        on_damage(damage)
+        continue
+      }
+
+      visit(row)
     }
 
     first = end

@@ -108,6 +108,17 @@ pub fn Participants.get(edit self, id: ParticipantId) -> Entry {
   @nodes.get(row).entry
 }
 
+// Returns the entry of a participant who should have one already. Unlike `get`, it keeps nothing.
+pub fn Participants.look_up(self, id: ParticipantId) -> Entry {
+  var node = @nodes.read(0), bits: Int = id
+  while node.id != id {
+    child = node.children[bits & 3].row else fail @nodes.damaged_file("it lacks participant {id}")
+    (node, bits) = (@nodes.read(child), bits >> 2)
+  }
+
+  node.entry
+}
+
 pub fn Participants.set(edit self, id: ParticipantId, entry: Entry) {
   claim if succeeds and @nodes.reads_back { old @nodes.reads_back }
   claim if succeeds and @nodes.reads_back and (old self).is_sound() {

@@ -6,6 +6,7 @@ import io
 import ./backlog { Backlog, Purpose }
 import ./chance
 import ./files { Files }
+import ./leavers
 import ./pages { Damaged, Link }
 import ./pairing { Capacity }
 import ./participants { Entry, entry_in }
@@ -211,8 +212,29 @@ fn take_event(next_event: fn() -> Event?) -> Event? { next_event() }
 pub fn Store.each_trial<E>(self, visit: fn(Trial) fails E) {
   proved require @may_export()  // An unfinished withdrawal would still have trials here.
 
-  @files.slots.each_row(slot => if slot is :trial(trial) { visit(trial) })
+  // No trial is handed over until its participant has been checked.
+  claim before hand_over(trial, _) {
+    last leavers.Leavers.has(_, trial.participant) returned false
+  } except [visit]
+
+  // A slot from a backup still matches its checksum, and may have a trial that was erased since.
+  withdrawn = leavers.load(@files.participants, @ledger.withdrawals)
+  var row: Size = 0
+  @files.slots.each_row(slot => {
+    if slot is :trial(trial) {
+      if withdrawn.has(trial.participant) {
+        fail @files.slots.damaged(row, "has a trial that was withdrawn")
+      }
+
+      hand_over(trial, visit)
+    }
+
+    row += 1
+  })
 }
+
+// As with `take_event`, this gives a claim a name for the calls.
+fn hand_over<E>(trial: Trial, visit: fn(Trial) fails E) { visit(trial) }
 
 // Visits `limit` of those trials, picked at random, or all of them if there are fewer.
 pub fn Store.each_picked_trial<E>(self, limit: Capacity, visit: fn(Trial) fails E) {
@@ -236,7 +258,7 @@ pub fn Store.each_picked_trial<E>(self, limit: Capacity, visit: fn(Trial) fails 
   if picks.unseen > 0 { fail @miscounted() }
 }
 
-// As with `take_event`, this gives a claim a name for the calls.
+// Likewise for the trials that are picked.
 fn visit_picked<E>(trial: Trial, visit: fn(Trial) fails E) { visit(trial) }
 
 // A page from another commit can cause this, since its rows still match their checksums.
