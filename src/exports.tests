@@ -289,3 +289,26 @@ test "an export needs the rows of those who withdrew, but not everyone else's" {
       }
   })
 }
+
+// Trial 2 takes the only slot, so each of these leaves the counts no room for what's in the old
+// one.
+test "a withdrawal that meets slots from a backup is stuck, and can be finished after a repair" {
+  (later, leaver) = each(("withdrawal,,1,\ntrial,2,2,b\n", 2), ("trial,2,2,b\nwithdrawal,,2,\n", 1))
+  with_tool(() => {
+    _ = output_of("init s --size 1 --seed 2")
+    send("trial,1,1,a\n")
+    backup = bytes_of("sample.pages")
+    send(later)
+    right = bytes_of("sample.pages")
+    expect not right.contains(backup[4096..4096 + 128])
+
+    write_file("s/sample.pages", right[..4096] + backup[4096..])
+    problem = "it doesn't have the number of trials that the state file says"
+    expect run_command("withdraw s {leaver}") == failure("s/sample.pages is damaged: {problem}")
+    write_file("s/sample.pages", right)
+    expect run_command("export s").exit_code == 1
+
+    _ = output_of("withdraw s {leaver}")
+    expect output_of("export s") == header
+  })
+}
