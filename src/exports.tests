@@ -207,8 +207,8 @@ test "a page of slots from before a withdrawal can't bring its trial back" {
 
 type Step = trial(Person) | withdrawal(Person)
 
-// Sends the steps as a log. Each trial's data says whose it is.
-fn send_steps(steps: [Step], edit arrivals: Int) {
+// Returns the steps as a log's rows. Each trial's data says whose it is.
+fn rows_of(steps: [Step], edit arrivals: Int) -> Text {
   var rows = ""
   for step in steps {
     match step {
@@ -220,7 +220,7 @@ fn send_steps(steps: [Step], edit arrivals: Int) {
     }
   }
 
-  send(rows)
+  rows
 }
 
 // Puts back from a backup those of a file's first rows that are marked, and leaves its stamp.
@@ -253,9 +253,9 @@ test "whichever rows come from a backup, an export fails if any trial in the slo
   with_tool(() => {
     _ = output_of("init s --size 4 --seed {seed}")
     var arrivals = 0
-    send_steps(first, edit arrivals)
+    send(rows_of(first, edit arrivals))
     (slots, participants) = (bytes_of("sample.pages"), bytes_of("participants.pages"))
-    send_steps(second, edit arrivals)
+    send(rows_of(second, edit arrivals))
 
     restore_rows("sample.pages", slots, 128, old_slots)
     if old_participants is some(is_old) {
@@ -290,8 +290,7 @@ test "an export needs the rows of those who withdrew, but not everyone else's" {
   })
 }
 
-// Trial 2 takes the only slot, so each of these leaves the counts no room for what's in the old
-// one.
+// Trial 2 takes the only slot, and then the old slot lacks a sampled trial or has an extra one.
 test "a withdrawal that meets slots from a backup is stuck, and can be finished after a repair" {
   (later, leaver) = each(("withdrawal,,1,\ntrial,2,2,b\n", 2), ("trial,2,2,b\nwithdrawal,,2,\n", 1))
   with_tool(() => {
@@ -310,5 +309,28 @@ test "a withdrawal that meets slots from a backup is stuck, and can be finished 
 
     _ = output_of("withdraw s {leaver}")
     expect output_of("export s") == header
+  })
+}
+
+test "whichever slots come from a backup, later events succeed or report damage" (
+  seed: Int,
+  later: List<Step>,
+  old_slots: [Bool; 4],
+  last: List<Step>,
+) {
+  with_tool(() => {
+    _ = output_of("init s --size 4 --seed {seed}")
+    var arrivals = 0
+    send(
+      rows_of(List.filled_by(5, person => Step.trial(person)) + [Step.withdrawal(0)], edit arrivals)
+    )
+    backup = bytes_of("sample.pages")
+    send(rows_of(later, edit arrivals))
+    restore_rows("sample.pages", backup, 128, old_slots)
+
+    everyone = List.filled_by(10, person => Step.withdrawal(person))
+    result =
+      run_command("ingest s -", input: "event,{header}{rows_of(last + everyone, edit arrivals)}")
+    expect result.exit_code == 0 or (result.exit_code == 1 and result.stderr.contains("damaged"))
   })
 }
