@@ -409,7 +409,7 @@ fn Store.consider(edit self, take trial: Trial) -> Size? {
 }
 
 fn Store.pop_hole(edit self) -> Size {
-  slot = @ledger.first_hole.row else panic("every hole that's counted is linked")
+  slot = @ledger.first_hole.row else fail @miscounted()
   :hole(next) = @files.slots.get(slot) else fail @files.slots.damaged(slot, "should be a hole")
   @ledger.first_hole = next
   slot
@@ -505,6 +505,7 @@ fn Store.finish_withdrawal(edit self, batch_rows: BatchRows) {
 
     placement = @files.placements.get(row)
     if @files.slots.get(placement.slot) is :trial(trial) and trial.participant == participant {
+      if @ledger.counts.sampled == 0 { fail @miscounted() }
       @push_hole(placement.slot)
       entry.trials -= 1
     }
@@ -514,6 +515,7 @@ fn Store.finish_withdrawal(edit self, batch_rows: BatchRows) {
     @commit_if_full(batch_rows)
   }
 
+  if entry.trials > @ledger.counts.unsampled { fail @miscounted() }
   @ledger.counts.remove_unsampled(entry.trials)
   @files.participants.set(participant, Entry { ..entry, trials: 0 })
   @ledger.leaving = none
