@@ -1,7 +1,7 @@
 // These tests run the real main on a simulated machine. The sample in d meets damage, and the one
 // in calm gets the same commands without any.
 import tasks
-import server/scenarios { CommandResult, HostProcess, run_command, start_command }
+import server/scenarios { CommandResult, HostProcess, check_concurrent, run_command, start_command }
 import ./helpers { failure, invert_byte, names_in, output_of, report_of }
 import ./main as tool
 
@@ -48,5 +48,112 @@ test "a withdraw that gets stuck while a log is being resent doesn't stop that l
     expect run_command("export d") == failure("{stuck} participant 3's withdrawal")
     _ = output_of("withdraw d 3")
     expect output_of("export d") == "trial,participant,data\n4,4,d\n"
+  })
+}
+
+// Returns the commands that `export` asks for, in its order.
+fn advice() -> List<Text> {
+  listed = run_command("export d").stderr.trim().strip_prefix("sample: {stuck} ") else return []
+  listed.split_text(", then ").map(command => copy command)
+}
+
+// Runs a command that `export` asked for, where the log is always `long_log`.
+fn run_again(command: Str, options: Str = "") -> CommandResult {
+  if command.starts_with("the ingest") { return send("d", long_log, options) }
+  run_command("withdraw d {command.trim_prefix("participant ").trim_suffix("'s withdrawal")}")
+}
+
+fn expect_advice_gives_calm_sample() {
+  for command in advice() { expect run_again(command).exit_code == 0 }
+  expect report_of("d") == report_of("calm") and names_in("d") == names_in("calm")
+}
+
+// Each participant has two slots, so a withdrawal can be stuck when part of it has been saved.
+fn make_calm_and_d() {
+  rows = List.filled_by(12, at => "trial,{at + 1},{at % 6 + 1},a\n").join("")
+  for folder in ["calm", "d"] {
+    _ = output_of("init {folder} --size 12")
+    expect send(folder, rows).exit_code == 0
+  }
+}
+
+// Damages a slot that only this participant's withdrawal reads, or puts it right.
+fn toggle_slot_of(participant: Int) { invert_byte("d/sample.pages", 3972 + 128 * participant) }
+
+const long_log = "trial,13,7,b\nwithdrawal,,1,\ntrial,14,7,c\nwithdrawal,,2,\n"
+  + "withdrawal,,3,\ntrial,15,8,d\ntrial,16,8,e\n"
+
+type Person = Int where 2 <= it <= 8
+
+// What may start while a log's withdrawal is stuck.
+type Intruder = withdraw(Person) | log_with_trial | log_with_withdrawal
+
+// A `withdraw` is run on both samples, once. No other log may change anything.
+fn intrude(intruder: Intruder, edit withdrawn: Set<Int>) {
+  if advice().is_empty() { return }
+
+  before = run_command("status d").stdout
+  match intruder {
+    :withdraw(person) => if withdrawn.add(person) {
+      _ = run_command("withdraw d {person}")
+      expect run_command("withdraw calm {person}").exit_code == 0
+    }
+    :log_with_trial => {
+      rows = List.filled_by(17, at => "trial,{at + 1},9,other\n").join("")
+      expect send("d", rows).exit_code == 1 and run_command("status d").stdout == before
+    }
+    :log_with_withdrawal => {
+      expect send("d", "withdrawal,,9,\n").exit_code == 1
+      expect run_command("status d").stdout == before
+    }
+  }
+}
+
+test "whatever starts as a log is resent, and wherever that's killed, the advice gives the same sample" (
+  is_partly_saved: Bool,
+  before_start: Intruder?,
+  before_row: [Intruder?; 7],
+  killed_at: u8?,
+) {
+  with_tool(() => {
+    make_calm_and_d()
+    expect send("calm", long_log).exit_code == 0
+    toggle_slot_of(1)
+    expect send("d", long_log, if is_partly_saved { "--batch 1" } else { "" }).exit_code == 1
+    toggle_slot_of(1)
+
+    var withdrawn = Set<Int>()
+    if before_start is some(intruder) { intrude(intruder, edit withdrawn) }
+    live = start_live_log()
+    for at, row in long_log.lines() {
+      if before_row[at] is some(intruder) { intrude(intruder, edit withdrawn) }
+      if killed_at is some(moment) and moment % 7 == at and not advice().is_empty() {
+        live.signal(:kill)
+        return expect_advice_gives_calm_sample()
+      }
+
+      type_and_pause(live, "{row}\n")
+    }
+
+    live.close_input()
+    expect live.wait_for_exit(1s) == 0
+    expect advice().all(command => command.starts_with("participant"))
+    expect_advice_gives_calm_sample()
+  })
+}
+
+test "an ingest that starts while one stuck withdraw is run again doesn't get ahead of the next" {
+  with_tool(() => {
+    make_four_trials("d")
+    invert_byte("d/state", 10)
+    for person in [1, 2] { expect run_command("withdraw d {person}").exit_code == 1 }
+    invert_byte("d/state", 10)
+
+    check_concurrent(
+      "withdraw d 1",
+      "ingest d -",
+      reads: ["status d"],
+      second_input: "{header}trial,5,2,e\n",
+    )
   })
 }
