@@ -12,8 +12,8 @@ import ./state { Kind, Ledger }
 pub type Purpose = status | export | feed | ingest(Ingest) | withdraw(ParticipantId)
 
 // - `begins_with`: who withdraws in the first row to be applied, if anyone does.
-// - `behind`: the stuck withdrawals that come after all of this log, and so don't hold it up.
-pub data Ingest { begins_with: ParticipantId? = none, behind: List<Withdrawal> = [] }
+// - `place`: what `Backlog.place` gave after the log's earlier rows.
+pub data Ingest { begins_with: ParticipantId? = none, place: Withdrawal? = none }
 
 // The kind of trials that it brings, if any.
 pub fn Purpose.kind(self) -> Kind? {
@@ -24,8 +24,16 @@ pub fn Purpose.kind(self) -> Kind? {
   }
 }
 
-// They have to be finished in the order of `turn`.
-pub data Withdrawal { turn: Size, participant: ParticipantId, source: Source }
+// They have to be finished in the order of `turn`. One that `is_finished` holds nothing up. It only
+// keeps a place for the rest of its log, ahead of those that are stuck behind it.
+pub data Withdrawal {
+  turn: Size,
+  participant: ParticipantId,
+  source: Source,
+  is_finished: Bool = false,
+}
+
+fn Withdrawal.finished(self) -> Withdrawal { Withdrawal { ..self, is_finished: true } }
 
 // Where a withdrawal came from, and how many events came before it. They may not all be saved.
 pub type Source =
@@ -34,21 +42,32 @@ pub type Source =
   | log(arrivals: Size, withdrawals: Size)
   | next_in_log  // The sample couldn't be opened, so it follows whatever is saved.
 
+fn Source.is_log(self) -> Bool { self is :log(_, _) | :next_in_log }
+
+// Whether the sample has the trials that come before the withdrawal.
+fn Source.is_due(self, ledger: Ledger) -> Bool {
+  match self {
+    :feed(arrivals) | :log(arrivals, _) => ledger.arrivals >= arrivals
+    :withdraw | :next_in_log => true
+  }
+}
+
 // A command is refused on account of these withdrawals.
 pub data Stuck { withdrawals: List<Withdrawal> }
 
 fn Withdrawal.file_name(self) -> Text {
-  name = "stuck-{@turn}-participant-{@participant}"
-  match @source {
-    :withdraw => name
-    :feed(arrivals) => "{name}-after-{arrivals}"
-    :log(arrivals, withdrawals) => "{name}-after-{arrivals}-and-{withdrawals}"
-    :next_in_log => "{name}-next"
+  source = match @source {
+    :withdraw => ""
+    :feed(arrivals) => "-after-{arrivals}"
+    :log(arrivals, withdrawals) => "-after-{arrivals}-and-{withdrawals}"
+    :next_in_log => "-next"
   }
+
+  "stuck-{@turn}-participant-{@participant}{source}{if @is_finished { "-finished" } else { "" }}"
 }
 
 fn parse(file_name: Str) -> Withdrawal? {
-  words = file_name.split('-').list()
+  words = file_name.trim_suffix("-finished").split('-').list()
   parsed = Withdrawal {
     turn: try size_at(words, 1),
     participant: try ParticipantId.of(try words.get(3)?.to_int()),
@@ -58,6 +77,7 @@ fn parse(file_name: Str) -> Withdrawal? {
       6 => :feed(try size_at(words, 5))
       else => :log(try size_at(words, 5), try size_at(words, 7))
     },
+    is_finished: file_name.ends_with("-finished"),
   }
 
   if parsed.file_name() == file_name { parsed } else { none }
@@ -65,41 +85,67 @@ fn parse(file_name: Str) -> Withdrawal? {
 
 fn size_at(words: [Str], at: Size) -> Size? { Size.of(try words.get(at)?.to_int()) }
 
-// A stuck withdrawal that has to be an ingest's next change, once the sample has these counts.
-data Due { participant: ParticipantId, arrivals: Size, withdrawals: Size }
-
-pub type Backlog { purpose: Purpose, pub readonly withdrawals: List<Withdrawal>, due: Due? = none }
-
-pub fn list(folder: io.Folder) -> List<Withdrawal> {
-  folder.list_names().filter_map(name => parse(name)).sorted_by(each => each.turn)
+// `sent` has those of their participants whose withdrawals this command has applied or repeated.
+pub type Backlog {
+  purpose: Purpose,
+  pub readonly withdrawals: List<Withdrawal>,
+  sent: List<ParticipantId> = [],
 }
 
 // The folder has to stay locked for as long as the result is used.
 pub fn open(folder: io.Folder, purpose: Purpose) -> Backlog {
   claim if succeeds and purpose is :export { result.withdrawals.is_empty() }
 
-  withdrawals = list(folder)
+  withdrawals = folder.list_names().filter_map(name => parse(name)).sorted_by(each => each.turn)
   if purpose is :export and not withdrawals.is_empty() { fail Stuck { withdrawals } }
   Backlog { purpose, withdrawals }
 }
 
-// Refuses a change that would get ahead of the first stuck withdrawal, and so give another sample.
-// A `withdraw` that's refused is stuck too.
+pub fn Backlog.note_sent(edit self, participant: ParticipantId) {
+  if @withdrawals.any(each => each.participant == participant) { @sent.push_unique(participant) }
+}
+
+fn Backlog.has_sent(self, withdrawal: Withdrawal) -> Bool {
+  @sent.has(withdrawal.participant) or (@purpose is :ingest(ingest) and ingest.place == withdrawal)
+}
+
+// A log is known by its stuck withdrawal. Once it has sent that, it may go on to its end.
+fn Backlog.is_own_log(self, withdrawal: Withdrawal) -> Bool {
+  withdrawal.source.is_log() and @has_sent(withdrawal)
+}
+
+// Returns what keeps this log's place until it next opens the sample.
+pub fn Backlog.place(self) -> Withdrawal? {
+  @withdrawals.first_where(each => @is_own_log(each))?.finished()
+}
+
+// Gives up a log's place, once it has ended.
+pub fn leave(folder: io.Folder, place: Withdrawal) {
+  _lock = folder.lock()
+  folder.remove(place.file_name())
+}
+
+// Whether no unfinished withdrawal comes before the first one that `is_own` accepts.
+fn Backlog.is_turn_of(self, is_own: fn(Withdrawal) -> Bool) -> Bool {
+  for each in @withdrawals {
+    if is_own(each) { return true }
+    if not each.is_finished and not @has_sent(each) { return false }
+  }
+
+  true
+}
+
+// Refuses a command whose every change would get ahead of a stuck withdrawal, and so give another
+// sample. A `withdraw` that's refused is stuck too.
 pub fn Backlog.check_turn(edit self, folder: io.Folder, ledger: Ledger) {
   claim if succeeds { @withdrawals == old @withdrawals }
 
-  first = @withdrawals.first() else return
   match @purpose {
     :status | :export => return
-    :feed => if first.source is :feed(_) { return }
-    :ingest(ingest) => {
-      ahead = @withdrawals.first_where(each => not ingest.behind.has(each)) else return
-      @due = ahead.due_in_log(ledger)
-      if @due is not none { return }
-    }
+    :feed => if @is_turn_of(each => each.source is :feed(_)) { return }
+    :ingest(_) => if @is_turn_of(each => each.source.is_log()) { return }
     :withdraw(participant) => {
-      is_early = first.source is :feed(arrivals) | :log(arrivals, _) and ledger.arrivals < arrivals
-      if participant == first.participant and not is_early { return }
+      if @is_turn_of(each => @belongs_with(each, ledger, participant)) { return }
       @add(folder, participant, :withdraw)
     }
   }
@@ -107,26 +153,28 @@ pub fn Backlog.check_turn(edit self, folder: io.Folder, ledger: Ledger) {
   fail Stuck { withdrawals: @withdrawals }
 }
 
-fn Withdrawal.due_in_log(self, ledger: Ledger) -> Due? {
-  (arrivals, withdrawals) = match @source {
-    :withdraw | :feed(_) => return none
-    :log(trials, others) => (trials, others)
-    :next_in_log => (ledger.arrivals, ledger.withdrawals)
-  }
-
-  Due { participant: @participant, arrivals, withdrawals }
-}
-
 // Any log may be sent while a withdrawal is stuck, even one that lacks it. So this is asked before
 // each new trial, and before each new withdrawal with its `leaver`.
 pub fn Backlog.check_change(self, ledger: Ledger, leaver: ParticipantId?) {
-  due = @due else return
-  is_ahead = match leaver {
-    none => ledger.withdrawals <= due.withdrawals
-    some(participant) => ledger.withdrawals == due.withdrawals and participant != due.participant
+  if not @is_turn_of(each => @belongs_with(each, ledger, leaver)) {
+    fail Stuck { withdrawals: @withdrawals }
   }
+}
 
-  if ledger.arrivals >= due.arrivals and is_ahead { fail Stuck { withdrawals: @withdrawals } }
+// Whether that change could be the next one of the command that this withdrawal came from.
+fn Backlog.belongs_with(self, stuck: Withdrawal, ledger: Ledger, leaver: ParticipantId?) -> Bool {
+  is_due = stuck.source.is_due(ledger)
+  match @purpose {
+    :status | :export => false
+    :withdraw(_) => leaver == stuck.participant and is_due
+    :feed => stuck.source is :feed(_)
+    :ingest(_) => @is_own_log(stuck)
+      or (stuck.source.is_log() and match leaver {
+        none => not is_due
+        some(participant) if participant == stuck.participant => is_due
+        some(_) => stuck.source is :log(_, withdrawals) and ledger.withdrawals < withdrawals
+      })
+  }
 }
 
 // Records that an event's withdrawal met this damage with the sample at that ledger, or else that
@@ -169,14 +217,26 @@ fn Backlog.add(edit self, folder: io.Folder, participant: ParticipantId, source:
   }
 }
 
-// Call this only once the withdrawals that count as finished are durable.
+// Call this only once the withdrawals that `has_withdrawn` accepts are durable.
 pub fn Backlog.remove_finished<E>(
   self,
   folder: io.Folder,
-  is_finished: fn(ParticipantId) -> Bool fails E | io.Error,
+  has_withdrawn: fn(ParticipantId) -> Bool fails E | io.Error,
 ) {
-  for each in @withdrawals {
-    if is_finished(each.participant) { folder.remove(each.file_name()) }
+  // Opening the sample finishes one that was partly saved, but its log still has to be sent again.
+  awaited = @withdrawals.first_where(each => not each.is_finished)
+  unfinished = @withdrawals.filter(each => {
+    is_awaited = each == awaited and each.source.is_log() and not @has_sent(each)
+    not each.is_finished and (is_awaited or not has_withdrawn(each.participant))
+  })
+
+  for each in @withdrawals.filter(each => not unfinished.has(each)) {
+    keeps_place = each.source.is_log() and unfinished.any(later => later.turn > each.turn)
+    if not keeps_place {
+      folder.remove(each.file_name())
+    } else if not each.is_finished {
+      folder.rename(each.file_name(), each.finished().file_name())
+    }
   }
 }
 

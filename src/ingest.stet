@@ -20,29 +20,42 @@ pub data Summary { ledger: Ledger, skipped: Int }
 // The row at this line would leave out the expected trial.
 pub data Gap { line: Int, expected: Int }
 
-// `behind` is as in `backlog.Ingest`.
-type Target { folder: io.Folder, batch_rows: BatchRows, behind: List<backlog.Withdrawal> }
+// `place` is as in `backlog.Ingest`.
+type Target { folder: io.Folder, batch_rows: BatchRows, place: backlog.Withdrawal? = none }
 
 // Reads standard input if there's no `log_path`.
 pub fn run(path: Path, log_path: Path?, batch_rows: BatchRows) -> Summary {
   var log = event_log.open(log_path)
-  folder = store.find(path)
-  stuck = backlog.list(folder)
-  target = Target { folder, batch_rows, behind: stuck.filter(each => stuck.first() != each) }
+  var target = Target { folder: store.find(path), batch_rows }
 
   // The wrong folder is refused without waiting for input. But damage is left for the first row to
   // meet, since that may be a withdrawal.
   _ = target.take_turn([]) catch Damaged(_) {}
 
+  summary = target.take_turns(edit log) catch e {
+    // A bad row is as far as the log will ever get. After other failures, it has to be sent again.
+    if e is event_log.BadRow(_) | Gap(_) { target.leave_place() }
+    fail e
+  }
+
+  target.leave_place()
+  summary
+}
+
+fn Target.leave_place(self) {
+  if @place is some(place) { backlog.leave(@folder, place) }
+}
+
+fn Target.take_turns(edit self, edit log: event_log.Reader) -> Summary {
   var skipped = 0
   loop {
     var rows = List<Row>()
-    has_ended = gather(edit log, edit rows, rows_per_turn(batch_rows)) catch e {
-      _ = target.take_turn(rows)
+    has_ended = gather(edit log, edit rows, rows_per_turn(@batch_rows)) catch e {
+      _ = @take_turn(rows)
       fail e
     }
 
-    turn = target.take_turn(rows)
+    turn = @take_turn(rows)
     skipped += turn.skipped
     if has_ended { return Summary { ledger: turn.ledger, skipped } }
   }
@@ -65,7 +78,7 @@ fn gather(edit log: event_log.Reader, edit rows: List<Row>, max_rows: Size) -> B
 }
 
 // Applies the rows as far as any gap, and returns once they're durable.
-fn Target.take_turn(self, rows: [Row]) -> Summary {
+fn Target.take_turn(edit self, rows: [Row]) -> Summary {
   var last_taken: Size = 0
   @apply(rows, edit last_taken) catch Damaged(damage) {
     // Saving the rows before a stuck withdrawal leaves no room for another log's. If they can't be
@@ -79,7 +92,7 @@ fn Target.take_turn(self, rows: [Row]) -> Summary {
 }
 
 // `last_taken` is the index of the row that the store has got to, even if it then fails.
-fn Target.apply(self, rows: [Row], edit last_taken: Size) -> Summary {
+fn Target.apply(edit self, rows: [Row], edit last_taken: Size) -> Summary {
   claim never uses Stdin
   claim never uses event_log.Reader.next
   claim never uses Stdout
@@ -91,15 +104,17 @@ fn Target.apply(self, rows: [Row], edit last_taken: Size) -> Summary {
     none
   }
 
-  sample = store.open(@folder, :ingest(backlog.Ingest { begins_with, behind: @behind }))
+  sample = store.open(@folder, :ingest(backlog.Ingest { begins_with, place: @place }))
   (usable, skipped) = survey(rows, sample.ledger.arrivals)
-  var next: Size = 0
+  var next: Size = 0, stuck = copy sample.backlog
   ledger = sample.apply(@batch_rows, () => {
     if next == usable { return none }
     (last_taken, next) = (next, next + 1)
+    if rows[last_taken].event is :withdrawal(participant) { stuck.note_sent(participant) }
     rows[last_taken].event
   })
 
+  @place = stuck.place()
   if rows.get(usable) is some(row) { fail Gap { line: row.line, expected: ledger.arrivals + 1 } }
   Summary { ledger, skipped }
 }

@@ -36,7 +36,7 @@ pub type Store {
   pub readonly ledger: Ledger,
   files: Files,
   folder: read io.Folder,
-  backlog: Backlog,
+  pub readonly backlog: Backlog,
   lock: io.Lock,
 }
   // A withdrawal is final.
@@ -189,6 +189,8 @@ pub fn Store.apply(take self, batch_rows: BatchRows, next_event: fn() -> Event?)
         store.withdraw(participant, batch_rows) catch Damaged(damage) {
           fail store.backlog.record(store.folder, damage, (participant, start))
         }
+
+        store.backlog.note_sent(participant)
       }
     }
   }
