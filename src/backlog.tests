@@ -157,3 +157,39 @@ test "an ingest that starts while one stuck withdraw is run again doesn't get ah
     )
   })
 }
+
+const two_leave = "withdrawal,,1,\nwithdrawal,,2,\n"
+const four_arrive = "trial,5,5,e\ntrial,6,6,f\ntrial,7,7,g\ntrial,8,8,h\n"
+
+test "a resent log that gets stuck again stays ahead of a withdraw that was behind it" {
+  is_damaged = each(false, true)
+  with_tool(() => {
+    make_four_trials("d")
+    if is_damaged {
+      for at in [4100, 4230] { invert_byte("d/sample.pages", at) }
+      expect send("d", two_leave + four_arrive).exit_code == 1
+      expect run_command("withdraw d 3").exit_code == 1
+      invert_byte("d/sample.pages", 4100)
+      expect send("d", two_leave + four_arrive).exit_code == 1
+      invert_byte("d/sample.pages", 4230)
+
+      refusal = failure(
+        "{stuck} the ingest with participant 2's withdrawal after trial 4, "
+          + "then participant 3's withdrawal"
+      )
+      for command in ["export d", "withdraw d 3"] { expect run_command(command) == refusal }
+      for rows in [four_arrive, "withdrawal,,1,\n{four_arrive}", "withdrawal,,4,\n"] {
+        expect send("d", rows) == refusal
+      }
+    }
+
+    start = "size 4\nseed 1\narrivals 8\nrefused 0\n"
+    expect send("d", two_leave + four_arrive) == CommandResult {
+      stdout: "{start}withdrawals 2\npopulation 6\nsampled 4\nunpaired 0\nskipped 0\n",
+    }
+
+    expect output_of("withdraw d 3")
+      == "{start}withdrawals 3\npopulation 5\nsampled 3\nunpaired 1\n"
+    expect output_of("export d") == "trial,participant,data\n6,6,f\n5,5,e\n8,8,h\n"
+  })
+}
