@@ -193,3 +193,57 @@ test "a resent log that gets stuck again stays ahead of a withdraw that was behi
     expect output_of("export d") == "trial,participant,data\n6,6,f\n5,5,e\n8,8,h\n"
   })
 }
+
+type Harm = slot_of(Person) | participant_row(Person) | state_file
+
+fn toggle(harm: Harm) {
+  match harm {
+    :slot_of(person) => toggle_slot_of(person)
+    :participant_row(person) => invert_byte("d/participants.pages", 4096 + 64 * (person - 2))
+    :state_file => invert_byte("d/state", 10)
+  }
+}
+
+type Pace = at_once | small_batches | row_by_row
+
+// The log is sent again while there's other damage, or something else starts between tries.
+type Step = resend(Harm, Pace) | intrude(Intruder)
+type Steps = List<Step> where it.size <= 8
+
+fn resend(pace: Pace) {
+  match pace {
+    :at_once => _ = send("d", long_log)
+    :small_batches => _ = send("d", long_log, "--batch 1")
+    :row_by_row => {
+      live = start_live_log()
+      for row in long_log.lines() { type_and_pause(live, "{row}\n") }
+      live.close_input()
+      expect live.wait_for_exit(1s) is not none
+    }
+  }
+}
+
+test "whatever more damage a resent log meets, the advice gives the same sample" (steps: Steps) {
+  with_tool(() => {
+    make_calm_and_d()
+    expect send("calm", long_log).exit_code == 0
+    toggle_slot_of(1)
+    expect send("d", long_log).exit_code == 1
+    toggle_slot_of(1)
+
+    var withdrawn = Set<Int>()
+    intrude(:withdraw(4), edit withdrawn)
+    for step in steps {
+      match step {
+        :intrude(intruder) => intrude(intruder, edit withdrawn)
+        :resend(harm, pace) => if advice()[0].starts_with("the ingest") {
+          toggle(harm)
+          resend(pace)
+          toggle(harm)
+        }
+      }
+    }
+
+    expect_advice_gives_calm_sample()
+  })
+}
