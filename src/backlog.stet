@@ -24,8 +24,8 @@ pub fn Purpose.kind(self) -> Kind? {
   }
 }
 
-// They have to be finished in the order of `turn`. One that `is_finished` holds nothing up. It only
-// keeps a place for the rest of its log, ahead of those that are stuck behind it.
+// Commands have to be run again in the order of `turn`, which one command's withdrawals share. One
+// that `is_finished` holds nothing up. It only keeps its command's place, ahead of those behind it.
 pub data Withdrawal {
   turn: Size,
   participant: ParticipantId,
@@ -34,6 +34,14 @@ pub data Withdrawal {
 }
 
 fn Withdrawal.finished(self) -> Withdrawal { Withdrawal { ..self, is_finished: true } }
+
+fn Withdrawal.order(self) -> (Size, Bool, Size, Size) {
+  match @source {
+    :withdraw | :next_in_log => (@turn, not @is_finished, 0, 0)
+    :feed(arrivals) => (@turn, not @is_finished, arrivals, 0)
+    :log(arrivals, withdrawals) => (@turn, not @is_finished, arrivals, withdrawals)
+  }
+}
 
 // Where a withdrawal came from, and how many events came before it. They may not all be saved.
 pub type Source =
@@ -96,7 +104,7 @@ pub type Backlog {
 pub fn open(folder: io.Folder, purpose: Purpose) -> Backlog {
   claim if succeeds and purpose is :export { result.withdrawals.is_empty() }
 
-  withdrawals = folder.list_names().filter_map(name => parse(name)).sorted_by(each => each.turn)
+  withdrawals = folder.list_names().filter_map(name => parse(name)).sorted_by(each => each.order())
   if purpose is :export and not withdrawals.is_empty() { fail Stuck { withdrawals } }
   Backlog { purpose, withdrawals }
 }
@@ -109,9 +117,13 @@ fn Backlog.has_sent(self, withdrawal: Withdrawal) -> Bool {
   @sent.has(withdrawal.participant) or (@purpose is :ingest(ingest) and ingest.place == withdrawal)
 }
 
-// A log is known by its stuck withdrawal. Once it has sent that, it may go on to its end.
+fn Backlog.is_last_of_turn(self, withdrawal: Withdrawal) -> Bool {
+  @withdrawals.last_where(each => each.turn == withdrawal.turn) == withdrawal
+}
+
+// A log is known by its stuck withdrawals. Once it has sent the last, it may go on to its end.
 fn Backlog.is_own_log(self, withdrawal: Withdrawal) -> Bool {
-  withdrawal.source.is_log() and @has_sent(withdrawal)
+  withdrawal.source.is_log() and @has_sent(withdrawal) and @is_last_of_turn(withdrawal)
 }
 
 // Returns what keeps this log's place until it next opens the sample.
@@ -205,16 +217,28 @@ pub fn Backlog.record(
   }
 }
 
+// Returns the turn that this command is taking, if it's one that's being run again.
+fn Backlog.own_turn(self) -> Size? {
+  own = try @withdrawals.first_where(each => @is_own_log(each))
+  if @is_turn_of(each => each == own) { own.turn } else { none }
+}
+
+// A command that's stuck again keeps its turn, and any other goes last.
 fn Backlog.add(edit self, folder: io.Folder, participant: ParticipantId, source: Source) {
-  if @withdrawals.all(each => each.participant != participant) {
-    turn = (@withdrawals.last()?.turn else 0) + 1
-    @withdrawals.push(Withdrawal { turn, participant, source })
-  }
+  own_turn = @own_turn()
+  known = @withdrawals.first_where(each => {
+    each.participant == participant and match own_turn {
+      some(turn) => each.turn == turn
+      none => source is :withdraw or each.source is not :withdraw
+    }
+  })
+
+  turn = own_turn else ((@withdrawals.last()?.turn else 0) + 1)
+  stuck = known else Withdrawal { turn, participant, source }
+  @withdrawals.push_unique(stuck)
 
   // One that's there already may be from a command that was killed before it synced the name.
-  for each in @withdrawals.filter(each => each.participant == participant) {
-    _ = folder.open_to_write(each.file_name())
-  }
+  _ = folder.open_to_write(stuck.file_name())
 }
 
 // Call this only once the withdrawals that `has_withdrawn` accepts are durable.
@@ -224,19 +248,28 @@ pub fn Backlog.remove_finished<E>(
   has_withdrawn: fn(ParticipantId) -> Bool fails E | io.Error,
 ) {
   // Opening the sample finishes one that was partly saved, but its log still has to be sent again.
-  awaited = @withdrawals.first_where(each => not each.is_finished)
+  next_turn = @withdrawals.first_where(each => not each.is_finished)?.turn
   unfinished = @withdrawals.filter(each => {
-    is_awaited = each == awaited and each.source.is_log() and not @has_sent(each)
+    is_awaited = each.turn == next_turn and each.source.is_log() and not @has_sent(each)
     not each.is_finished and (is_awaited or not has_withdrawn(each.participant))
   })
 
   for each in @withdrawals.filter(each => not unfinished.has(each)) {
-    keeps_place = each.source.is_log() and unfinished.any(later => later.turn > each.turn)
-    if not keeps_place {
+    is_waited_for = @is_last_of_turn(each) and unfinished.any(later => later.turn > each.turn)
+    if not is_waited_for or @has_ended(each) {
       folder.remove(each.file_name())
     } else if not each.is_finished {
       folder.rename(each.file_name(), each.finished().file_name())
     }
+  }
+}
+
+// Whether the command that a finished withdrawal came from has now been run to its end.
+fn Backlog.has_ended(self, withdrawal: Withdrawal) -> Bool {
+  match withdrawal.source {
+    :withdraw => @purpose == :withdraw(withdrawal.participant)
+    :feed(_) => true
+    :log(_, _) | :next_in_log => false  // Only `leave` knows.
   }
 }
 

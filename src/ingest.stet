@@ -8,6 +8,7 @@ import tasks
 import ./backlog
 import ./event_log { Row }
 import ./pages { Damaged }
+import ./slots { ParticipantId }
 import ./state { Ledger }
 import ./store { BatchRows }
 
@@ -79,12 +80,18 @@ fn gather(edit log: event_log.Reader, edit rows: List<Row>, max_rows: Size) -> B
 
 // Applies the rows as far as any gap, and returns once they're durable.
 fn Target.take_turn(edit self, rows: [Row]) -> Summary {
+  begins_with = if rows.first()?.event is some(:withdrawal(participant)) {
+    some(participant)
+  } else {
+    none
+  }
+
   var last_taken: Size = 0
-  @apply(rows, edit last_taken) catch Damaged(damage) {
+  @apply(rows, begins_with, edit last_taken) catch Damaged(damage) {
     // Saving the rows before a stuck withdrawal leaves no room for another log's. If they can't be
     // saved, it's still the withdrawal's damage that has to be reported.
     if last_taken > 0 and rows[last_taken].event is :withdrawal(_) {
-      _ = @apply(rows[..last_taken], edit last_taken) catch _ {}
+      _ = @apply(rows[..last_taken], none, edit last_taken) catch _ {}
     }
 
     fail damage
@@ -92,17 +99,16 @@ fn Target.take_turn(edit self, rows: [Row]) -> Summary {
 }
 
 // `last_taken` is the index of the row that the store has got to, even if it then fails.
-fn Target.apply(edit self, rows: [Row], edit last_taken: Size) -> Summary {
+fn Target.apply(
+  edit self,
+  rows: [Row],
+  begins_with: ParticipantId?,
+  edit last_taken: Size,
+) -> Summary {
   claim never uses Stdin
   claim never uses event_log.Reader.next
   claim never uses Stdout
   claim never uses Log except [store.open]
-
-  begins_with = if rows.first()?.event is some(:withdrawal(participant)) {
-    some(participant)
-  } else {
-    none
-  }
 
   sample = store.open(@folder, :ingest(backlog.Ingest { begins_with, place: @place }))
   (usable, skipped) = survey(rows, sample.ledger.arrivals)

@@ -147,17 +147,26 @@ fn explain(refusal: store.Refusal) -> Text {
   }
 }
 
-fn explain_stuck(stuck: backlog.Stuck) -> Text {
-  commands = stuck.withdrawals.map(each => {
-    withdrawal = "participant {each.participant}'s withdrawal"
-    match each.source {
-      :withdraw => withdrawal
-      :feed(trials) => "the feed with {withdrawal} after trial {trials}"
-      :log(trials, _) => "the ingest with {withdrawal} after trial {trials}"
-      :next_in_log => "the ingest with {withdrawal}"
-    }
-  })
+fn explain_command(withdrawals: [backlog.Withdrawal]) -> Text {
+  listed = withdrawals
+    .map(each => {
+      withdrawal = "participant {each.participant}'s withdrawal"
+      match each.source {
+        :withdraw | :next_in_log => withdrawal
+        :feed(trials) | :log(trials, _) => "{withdrawal} after trial {trials}"
+      }
+    })
+    .join(" and ")
 
+  match withdrawals[0].source {
+    :withdraw => listed
+    :feed(_) => "the feed with {listed}"
+    :log(_, _) | :next_in_log => "the ingest with {listed}"
+  }
+}
+
+fn explain_stuck(stuck: backlog.Stuck) -> Text {
+  commands = stuck.withdrawals.chunks_by(each => each.turn).map(turn => explain_command(turn))
   "a withdrawal is stuck on damage; put that right, and run again {commands.join(", then ")}"
 }
 
