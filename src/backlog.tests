@@ -247,3 +247,33 @@ test "whatever more damage a resent log meets, the advice gives the same sample"
     expect_advice_gives_calm_sample()
   })
 }
+
+test "a feed without the stuck withdrawal doesn't get past it" {
+  (is_damaged, batch) = (each(false, true), each(1, 1000))
+  options = "--until 100 --active 1"
+  with_tool(() => {
+    for folder in ["calm", "d"] {
+      _ = output_of("init {folder} --size 100 --seed 7")
+      expect output_of("feed {folder} --until 50 --active 1")
+        == "size 100\nseed 7\narrivals 50\n"
+          + "refused 0\nwithdrawals 0\npopulation 50\nsampled 50\nunpaired 0\n"
+    }
+
+    if is_damaged {
+      invert_byte("d/sample.pages", 7300)
+      expect run_command("feed d {options} --withdraw-every 60").exit_code == 1
+      expect run_command("feed d {options} --batch {batch}")
+        == failure("{stuck} the feed with participant 2's withdrawal after trial 59")
+      expect output_of("status d").contains(if batch == 1 { "arrivals 59" } else { "arrivals 50" })
+      invert_byte("d/sample.pages", 7300)
+    }
+
+    for folder in ["calm", "d"] {
+      expect output_of("feed {folder} {options} --withdraw-every 60")
+        == "size 100\nseed 7\narrivals 100\n"
+          + "refused 0\nwithdrawals 1\npopulation 75\nsampled 75\nunpaired 0\n"
+    }
+
+    expect report_of("d") == report_of("calm")
+  })
+}
