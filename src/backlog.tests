@@ -57,9 +57,10 @@ fn advice() -> List<Text> {
   listed.split_text(", then ").map(command => copy command)
 }
 
-// Runs a command that `export` asked for, where the log is always `long_log`.
-fn run_again(command: Str, options: Str = "") -> CommandResult {
-  if command.starts_with("the ingest") { return send("d", long_log, options) }
+// Runs a command that `export` asked for, which may be that of `long_log` or `stuck_feed`.
+fn run_again(command: Str) -> CommandResult {
+  if command.starts_with("the ingest") { return send("d", long_log) }
+  if command.starts_with("the feed") { return run_command("feed d {stuck_feed}") }
   run_command("withdraw d {command.trim_prefix("participant ").trim_suffix("'s withdrawal")}")
 }
 
@@ -196,9 +197,10 @@ test "a resent log that gets stuck again stays ahead of a withdraw that was behi
 
 type Harm = slot_of(Person) | participant_row(Person) | state_file
 
-fn toggle(harm: Harm) {
+// The participants' first slots are `slots_apart` from each other.
+fn toggle(harm: Harm, slots_apart: Int = 1) {
   match harm {
-    :slot_of(person) => toggle_slot_of(person)
+    :slot_of(person) => invert_byte("d/sample.pages", 4100 + 128 * slots_apart * (person - 1))
     :participant_row(person) => invert_byte("d/participants.pages", 4096 + 64 * (person - 2))
     :state_file => invert_byte("d/state", 10)
   }
@@ -275,5 +277,57 @@ test "a feed without the stuck withdrawal doesn't get past it" {
     }
 
     expect report_of("d") == report_of("calm")
+  })
+}
+
+// With seed 4, participants 1, 2 and 4 withdraw in this.
+const stuck_feed = "--until 240 --active 2 --withdraw-every 9"
+
+type Active = Int where 1 <= it <= 2
+type Every = Int where 1 <= it <= 12
+type Until = Int where 201 <= it <= 260
+
+// What may be run while a feed's withdrawal is stuck. A feed may meet damage of its own.
+type Attempt = same_feed | other_end(Until) | other_feed(Until, Active, Every?) | withdraw(Person)
+
+type Attempts = List<(Attempt, Harm?, Bool)> where it.size <= 6
+
+test "whatever is run while a feed's withdrawal is stuck, the advice gives the same sample" (
+  attempts: Attempts,
+) {
+  with_tool(() => {
+    for folder in ["calm", "d"] {
+      _ = output_of("init {folder} --size 260 --seed 4")
+      _ = output_of("feed {folder} --until 200 --active 1")
+    }
+
+    _ = output_of("feed calm {stuck_feed}")
+    toggle_slot_of(1)
+    expect run_command("feed d {stuck_feed}").exit_code == 1
+    toggle_slot_of(1)
+
+    var withdrawn = Set<Int>()
+    intrude(:withdraw(8), edit withdrawn)
+    for (attempt, harm, is_partly_saved) in attempts {
+      batch = if is_partly_saved { "--batch 10" } else { "" }
+      options = match attempt {
+        :same_feed => stuck_feed
+        :other_end(until) => stuck_feed.replace("240", "{until}")
+        :other_feed(until, active, interval) => {
+          withdrawals = if interval is some(n) { "--withdraw-every {n}" } else { "" }
+          "--until {until} --active {active} {withdrawals}"
+        }
+        :withdraw(person) => {
+          intrude(:withdraw(person), edit withdrawn)
+          continue
+        }
+      }
+
+      if harm is some(damage) { toggle(damage, slots_apart: 25) }
+      _ = run_command("feed d {options} {batch}")
+      if harm is some(damage) { toggle(damage, slots_apart: 25) }
+    }
+
+    expect_advice_gives_calm_sample()
   })
 }
