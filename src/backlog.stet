@@ -1,15 +1,28 @@
 // The withdrawals that are stuck on damage, and which commands may run until they're finished.
 //
 // Each is recorded by the name of an empty file, since the state may be what's damaged, and the
-// disk may be full. Nothing else is saved of the command that failed, so running it again is like
-// running it after a kill.
+// disk may be full. The name has just enough to know the command that failed, and running that
+// again is like running it after a kill.
 import io
+import ./made_up { Positive }
 import ./pages { Damaged }
 import ./slots { ParticipantId }
 import ./state { Kind, Ledger }
 
 // What a sample is being opened for.
-pub type Purpose = status | export | feed | ingest(Ingest) | withdraw(ParticipantId)
+pub type Purpose = status | export | feed(Feed) | ingest(Ingest) | withdraw(ParticipantId)
+
+// The options that decide a feed's events, as in `made_up.Plan`.
+pub data Feed { until: Size, active: Positive, withdraw_every: Positive? = none }
+
+// Whether this feed's next change, after so many trials, is also one of the other feed's.
+fn Feed.agrees_with(self, other: Feed, arrivals: Size, leaver: ParticipantId?) -> Bool {
+  has_withdrawal =
+    leaver is not none or (other.withdraw_every is some(n) and (arrivals + 1) % n == 0)
+  arrivals < other.until
+    and @active == other.active
+    and (@withdraw_every == other.withdraw_every or not has_withdrawal)
+}
 
 // - `begins_with`: who withdraws in the first row to be applied, if anyone does.
 // - `place`: what `Backlog.place` gave after the log's earlier rows.
@@ -18,7 +31,7 @@ pub data Ingest { begins_with: ParticipantId? = none, place: Withdrawal? = none 
 // The kind of trials that it brings, if any.
 pub fn Purpose.kind(self) -> Kind? {
   match self {
-    :feed => :made_up
+    :feed(_) => :made_up
     :ingest(_) => :real
     :status | :export | :withdraw(_) => none
   }
@@ -38,7 +51,7 @@ fn Withdrawal.finished(self) -> Withdrawal { Withdrawal { ..self, is_finished: t
 fn Withdrawal.order(self) -> (Size, Bool, Size, Size) {
   match @source {
     :withdraw | :next_in_log => (@turn, not @is_finished, 0, 0)
-    :feed(arrivals) => (@turn, not @is_finished, arrivals, 0)
+    :feed(arrivals, _) => (@turn, not @is_finished, arrivals, 0)
     :log(arrivals, withdrawals) => (@turn, not @is_finished, arrivals, withdrawals)
   }
 }
@@ -46,7 +59,7 @@ fn Withdrawal.order(self) -> (Size, Bool, Size, Size) {
 // Where a withdrawal came from, and how many events came before it. They may not all be saved.
 pub type Source =
   | withdraw
-  | feed(arrivals: Size)
+  | feed(arrivals: Size, options: Feed?)  // An older version didn't record the options.
   | log(arrivals: Size, withdrawals: Size)
   | next_in_log  // The sample couldn't be opened, so it follows whatever is saved.
 
@@ -55,9 +68,15 @@ fn Source.is_log(self) -> Bool { self is :log(_, _) | :next_in_log }
 // Whether the sample has the trials that come before the withdrawal.
 fn Source.is_due(self, ledger: Ledger) -> Bool {
   match self {
-    :feed(arrivals) | :log(arrivals, _) => ledger.arrivals >= arrivals
+    :feed(arrivals, _) | :log(arrivals, _) => ledger.arrivals >= arrivals
     :withdraw | :next_in_log => true
   }
+}
+
+// Whether a new trial, or a new withdrawal with its `leaver`, may be one of those that came before.
+fn Source.has_room(self, ledger: Ledger, leaver: ParticipantId?) -> Bool {
+  if leaver is not none and self is :log(_, withdrawals) { return ledger.withdrawals < withdrawals }
+  not @is_due(ledger)
 }
 
 // A command is refused on account of these withdrawals.
@@ -66,7 +85,9 @@ pub data Stuck { withdrawals: List<Withdrawal> }
 fn Withdrawal.file_name(self) -> Text {
   source = match @source {
     :withdraw => ""
-    :feed(arrivals) => "-after-{arrivals}"
+    :feed(arrivals, none) => "-after-{arrivals}"
+    :feed(arrivals, some(feed)) =>
+      "-after-{arrivals}-until-{feed.until}-active-{feed.active}-every-{feed.withdraw_every else 0}"
     :log(arrivals, withdrawals) => "-after-{arrivals}-and-{withdrawals}"
     :next_in_log => "-next"
   }
@@ -82,8 +103,13 @@ fn parse(file_name: Str) -> Withdrawal? {
     source: match words.size {
       4 => :withdraw
       5 => :next_in_log
-      6 => :feed(try size_at(words, 5))
-      else => :log(try size_at(words, 5), try size_at(words, 7))
+      6 => :feed(try size_at(words, 5), none)
+      8 => :log(try size_at(words, 5), try size_at(words, 7))
+      else => :feed(try size_at(words, 5), Feed {
+        until: try size_at(words, 7),
+        active: try Positive.of(try size_at(words, 9)),
+        withdraw_every: Positive.of(try size_at(words, 11)),
+      })
     },
     is_finished: file_name.ends_with("-finished"),
   }
@@ -121,14 +147,15 @@ fn Backlog.is_last_of_turn(self, withdrawal: Withdrawal) -> Bool {
   @withdrawals.last_where(each => each.turn == withdrawal.turn) == withdrawal
 }
 
-// A log is known by its stuck withdrawals. Once it has sent the last, it may go on to its end.
-fn Backlog.is_own_log(self, withdrawal: Withdrawal) -> Bool {
-  withdrawal.source.is_log() and @has_sent(withdrawal) and @is_last_of_turn(withdrawal)
+// A command whose options aren't recorded is known by its stuck withdrawals. Once it has sent the
+// last of them, it may go on to its end.
+fn Backlog.is_own(self, withdrawal: Withdrawal) -> Bool {
+  withdrawal.source is not :withdraw and @has_sent(withdrawal) and @is_last_of_turn(withdrawal)
 }
 
 // Returns what keeps this log's place until it next opens the sample.
 pub fn Backlog.place(self) -> Withdrawal? {
-  @withdrawals.first_where(each => @is_own_log(each))?.finished()
+  @withdrawals.first_where(each => @is_own(each))?.finished()
 }
 
 // Gives up a log's place, once it has ended.
@@ -137,10 +164,10 @@ pub fn leave(folder: io.Folder, place: Withdrawal) {
   folder.remove(place.file_name())
 }
 
-// Whether no unfinished withdrawal comes before the first one that `is_own` accepts.
-fn Backlog.is_turn_of(self, is_own: fn(Withdrawal) -> Bool) -> Bool {
+// Whether no unfinished withdrawal comes before the first one that `matches`.
+fn Backlog.is_turn_of(self, matches: fn(Withdrawal) -> Bool) -> Bool {
   for each in @withdrawals {
-    if is_own(each) { return true }
+    if matches(each) { return true }
     if not each.is_finished and not @has_sent(each) { return false }
   }
 
@@ -154,7 +181,15 @@ pub fn Backlog.check_turn(edit self, folder: io.Folder, ledger: Ledger) {
 
   match @purpose {
     :status | :export => return
-    :feed => if @is_turn_of(each => each.source is :feed(_)) { return }
+    :feed(_) => {
+      // A feed goes on from the saved trials, so it won't send a withdrawal from before the last.
+      @sent = @withdrawals.filter_map(each => {
+        is_past = each.source is :feed(arrivals, _) and ledger.arrivals > arrivals
+        if is_past { each.participant } else { none }
+      })
+
+      if @is_turn_of(each => each.source is :feed(_, _)) { return }
+    }
     :ingest(_) => if @is_turn_of(each => each.source.is_log()) { return }
     :withdraw(participant) => {
       if @is_turn_of(each => @belongs_with(each, ledger, participant)) { return }
@@ -165,8 +200,8 @@ pub fn Backlog.check_turn(edit self, folder: io.Folder, ledger: Ledger) {
   fail Stuck { withdrawals: @withdrawals }
 }
 
-// Any log may be sent while a withdrawal is stuck, even one that lacks it. So this is asked before
-// each new trial, and before each new withdrawal with its `leaver`.
+// Any feed or log may come while a withdrawal is stuck, even one that lacks it. So this is asked
+// before each new trial, and before each new withdrawal with its `leaver`.
 pub fn Backlog.check_change(self, ledger: Ledger, leaver: ParticipantId?) {
   if not @is_turn_of(each => @belongs_with(each, ledger, leaver)) {
     fail Stuck { withdrawals: @withdrawals }
@@ -175,17 +210,14 @@ pub fn Backlog.check_change(self, ledger: Ledger, leaver: ParticipantId?) {
 
 // Whether that change could be the next one of the command that this withdrawal came from.
 fn Backlog.belongs_with(self, stuck: Withdrawal, ledger: Ledger, leaver: ParticipantId?) -> Bool {
-  is_due = stuck.source.is_due(ledger)
-  match @purpose {
-    :status | :export => false
-    :withdraw(_) => leaver == stuck.participant and is_due
-    :feed => stuck.source is :feed(_)
-    :ingest(_) => @is_own_log(stuck)
-      or (stuck.source.is_log() and match leaver {
-        none => not is_due
-        some(participant) if participant == stuck.participant => is_due
-        some(_) => stuck.source is :log(_, withdrawals) and ledger.withdrawals < withdrawals
-      })
+  if leaver == stuck.participant and not stuck.source.is_due(ledger) { return false }
+
+  match (@purpose, stuck.source) {
+    (:withdraw(_), _) => leaver == stuck.participant
+    (:feed(own), :feed(_, some(options))) => own.agrees_with(options, ledger.arrivals, leaver)
+    (:feed(_), :feed(_, none)) | (:ingest(_), :log(_, _) | :next_in_log) =>
+      @is_own(stuck) or leaver == stuck.participant or stuck.source.has_room(ledger, leaver)
+    else => false
   }
 }
 
@@ -200,11 +232,12 @@ pub fn Backlog.record(
   {
     match (@purpose, event) {
       (:withdraw(participant), _) => @add(folder, participant, :withdraw)
-      (:feed, some((participant, ledger))) => @add(folder, participant, :feed(ledger.arrivals))
+      (:feed(options), some((participant, ledger))) =>
+        @add_from_feed(folder, participant, ledger, options)
       (:ingest(_), some((participant, ledger))) =>
-        @add(folder, participant, :log(ledger.arrivals, ledger.withdrawals))
+        @add(folder, participant, :log(ledger.arrivals, ledger.withdrawals), @turn_of_log())
       (:ingest(Ingest { begins_with: some(participant), .. }), none) =>
-        @add(folder, participant, :next_in_log)
+        @add(folder, participant, :next_in_log, @turn_of_log())
       else => {}
     }
 
@@ -217,15 +250,35 @@ pub fn Backlog.record(
   }
 }
 
-// Returns the turn that this command is taking, if it's one that's being run again.
-fn Backlog.own_turn(self) -> Size? {
-  own = try @withdrawals.first_where(each => @is_own_log(each))
+fn Backlog.add_from_feed(
+  edit self,
+  folder: io.Folder,
+  participant: ParticipantId,
+  ledger: Ledger,
+  options: Feed,
+) {
+  // A feed that's out of turn can't wait for a later one, since its trials will be gone by then.
+  if not @is_turn_of(each => @belongs_with(each, ledger, participant)) { return }
+
+  own = @withdrawals.first_where(each => @belongs_with(each, ledger, participant))
+  first_options = if own?.source is some(:feed(_, some(first))) { first } else { options }
+  @add(folder, participant, :feed(ledger.arrivals, first_options), own?.turn)
+}
+
+// Returns the turn that this log is taking, if it's one that's being sent again.
+fn Backlog.turn_of_log(self) -> Size? {
+  own = try @withdrawals.first_where(each => @is_own(each))
   if @is_turn_of(each => each == own) { own.turn } else { none }
 }
 
-// A command that's stuck again keeps its turn, and any other goes last.
-fn Backlog.add(edit self, folder: io.Folder, participant: ParticipantId, source: Source) {
-  own_turn = @own_turn()
+// A command that's stuck again keeps its `own_turn`, and any other goes last.
+fn Backlog.add(
+  edit self,
+  folder: io.Folder,
+  participant: ParticipantId,
+  source: Source,
+  own_turn: Size? = none,
+) {
   known = @withdrawals.first_where(each => {
     each.participant == participant and match own_turn {
       some(turn) => each.turn == turn
@@ -241,22 +294,23 @@ fn Backlog.add(edit self, folder: io.Folder, participant: ParticipantId, source:
   _ = folder.open_to_write(stuck.file_name())
 }
 
-// Call this only once the withdrawals that `has_withdrawn` accepts are durable.
+// Call this only once the ledger, and the withdrawals that `has_withdrawn` accepts, are durable.
 pub fn Backlog.remove_finished<E>(
   self,
   folder: io.Folder,
+  ledger: Ledger,
   has_withdrawn: fn(ParticipantId) -> Bool fails E | io.Error,
 ) {
-  // Opening the sample finishes one that was partly saved, but its log still has to be sent again.
+  // Opening the sample finishes one that was partly saved, but its feed or log is still awaited.
   next_turn = @withdrawals.first_where(each => not each.is_finished)?.turn
   unfinished = @withdrawals.filter(each => {
-    is_awaited = each.turn == next_turn and each.source.is_log() and not @has_sent(each)
+    is_awaited = each.turn == next_turn and each.source is not :withdraw and not @has_sent(each)
     not each.is_finished and (is_awaited or not has_withdrawn(each.participant))
   })
 
   for each in @withdrawals.filter(each => not unfinished.has(each)) {
     is_waited_for = @is_last_of_turn(each) and unfinished.any(later => later.turn > each.turn)
-    if not is_waited_for or @has_ended(each) {
+    if not is_waited_for or @has_ended(each, ledger) {
       folder.remove(each.file_name())
     } else if not each.is_finished {
       folder.rename(each.file_name(), each.finished().file_name())
@@ -265,10 +319,11 @@ pub fn Backlog.remove_finished<E>(
 }
 
 // Whether the command that a finished withdrawal came from has now been run to its end.
-fn Backlog.has_ended(self, withdrawal: Withdrawal) -> Bool {
+fn Backlog.has_ended(self, withdrawal: Withdrawal, ledger: Ledger) -> Bool {
   match withdrawal.source {
     :withdraw => @purpose == :withdraw(withdrawal.participant)
-    :feed(_) => true
+    :feed(_, some(options)) => ledger.arrivals >= options.until
+    :feed(_, none) => true
     :log(_, _) | :next_in_log => false  // Only `leave` knows.
   }
 }

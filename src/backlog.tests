@@ -1,7 +1,9 @@
 // These tests run the real main on a simulated machine. The sample in d meets damage, and the one
 // in calm gets the same commands without any.
 import tasks
-import server/scenarios { CommandResult, HostProcess, check_concurrent, run_command, start_command }
+import server/scenarios {
+  CommandResult, HostProcess, check_concurrent, power_loss, run_command, start_command, write_file,
+}
 import ./helpers { failure, invert_byte, names_in, output_of, report_of }
 import ./main as tool
 
@@ -283,6 +285,23 @@ test "a feed without the stuck withdrawal doesn't get past it" {
 // With seed 4, participants 1, 2 and 4 withdraw in this.
 const stuck_feed = "--until 240 --active 2 --withdraw-every 9"
 
+// Leaves that feed stuck in d, with a `withdraw` behind it, and returns whose that is.
+fn make_stuck_feed() -> Set<Int> {
+  for folder in ["calm", "d"] {
+    _ = output_of("init {folder} --size 260 --seed 4")
+    _ = output_of("feed {folder} --until 200 --active 1")
+  }
+
+  _ = output_of("feed calm {stuck_feed}")
+  toggle_slot_of(1)
+  expect run_command("feed d {stuck_feed}").exit_code == 1
+  toggle_slot_of(1)
+
+  var withdrawn = Set<Int>()
+  intrude(:withdraw(8), edit withdrawn)
+  withdrawn
+}
+
 type Active = Int where 1 <= it <= 2
 type Every = Int where 1 <= it <= 12
 type Until = Int where 201 <= it <= 260
@@ -296,18 +315,7 @@ test "whatever is run while a feed's withdrawal is stuck, the advice gives the s
   attempts: Attempts,
 ) {
   with_tool(() => {
-    for folder in ["calm", "d"] {
-      _ = output_of("init {folder} --size 260 --seed 4")
-      _ = output_of("feed {folder} --until 200 --active 1")
-    }
-
-    _ = output_of("feed calm {stuck_feed}")
-    toggle_slot_of(1)
-    expect run_command("feed d {stuck_feed}").exit_code == 1
-    toggle_slot_of(1)
-
-    var withdrawn = Set<Int>()
-    intrude(:withdraw(8), edit withdrawn)
+    var withdrawn = make_stuck_feed()
     for (attempt, harm, is_partly_saved) in attempts {
       batch = if is_partly_saved { "--batch 10" } else { "" }
       options = match attempt {
@@ -328,6 +336,39 @@ test "whatever is run while a feed's withdrawal is stuck, the advice gives the s
       if harm is some(damage) { toggle(damage, slots_apart: 25) }
     }
 
+    expect_advice_gives_calm_sample()
+  })
+}
+
+test "a feed that an older version recorded, without its options, isn't passed either" {
+  with_tool(() => {
+    for folder in ["calm", "d"] {
+      _ = output_of("init {folder} --size 100 --seed 7")
+      _ = output_of("feed {folder} --until 50 --active 1")
+    }
+
+    for name in ["stuck-1-participant-2-after-59", "stuck-2-participant-3"] {
+      write_file("d/{name}", "")
+    }
+
+    expect run_command("feed d --until 100 --active 1 --batch 1").exit_code == 1
+    expect output_of("status d").contains("arrivals 59")
+    for (verb, options) in [
+      ("feed", "--until 100 --active 1 --withdraw-every 60"),
+      ("withdraw", "3"),
+    ] {
+      expect output_of("{verb} d {options}") == output_of("{verb} calm {options}")
+    }
+
+    expect report_of("d") == report_of("calm")
+  })
+}
+
+test "whatever fails as a stuck feed is run again, the advice gives the same sample" {
+  with_tool(() => {
+    _ = make_stuck_feed()
+    _ = simulate(() => run_command("feed d {stuck_feed} --batch 40"))
+    power_loss()  // One that came after reading the advice could make that out of date.
     expect_advice_gives_calm_sample()
   })
 }

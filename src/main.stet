@@ -67,14 +67,9 @@ fn feed(path: Path, options: Feed) -> Ledger {
   claim before store.Store.apply(_, batch_rows, _) { batch_rows == options.batch }
 
   folder = store.find(path)
-  sample = store.open(folder, :feed)
-  plan = made_up.Plan {
-    seed: sample.ledger.seed,
-    until: options.until,
-    active: options.active,
-    withdraw_every: options.withdraw_every,
-  }
-
+  Feed { until, active, withdraw_every, .. } = options
+  sample = store.open(folder, :feed(backlog.Feed { until, active, withdraw_every }))
+  plan = made_up.Plan { seed: sample.ledger.seed, until, active, withdraw_every }
   var events = made_up.Feed.new(plan, sample.ledger.arrivals)
   sample.apply(options.batch, () => events.next())
 }
@@ -153,14 +148,14 @@ fn explain_command(withdrawals: [backlog.Withdrawal]) -> Text {
       withdrawal = "participant {each.participant}'s withdrawal"
       match each.source {
         :withdraw | :next_in_log => withdrawal
-        :feed(trials) | :log(trials, _) => "{withdrawal} after trial {trials}"
+        :feed(trials, _) | :log(trials, _) => "{withdrawal} after trial {trials}"
       }
     })
     .join(" and ")
 
   match withdrawals[0].source {
     :withdraw => listed
-    :feed(_) => "the feed with {listed}"
+    :feed(_, _) => "the feed with {listed}"
     :log(_, _) | :next_in_log => "the ingest with {listed}"
   }
 }

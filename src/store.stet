@@ -100,7 +100,7 @@ pub fn open(
   claim before Files.commit(batch, _) { batch.rows_held() <= default_batch_rows + max_step_rows }
 
   // A feed or an ingest has its own kind, and a folder that has had an arrival keeps the saved one.
-  claim if succeeds and purpose is :feed { result.ledger.kind is :made_up }
+  claim if succeeds and purpose is :feed(_) { result.ledger.kind is :made_up }
   claim if succeeds and purpose is :ingest(_) { result.ledger.kind is :real }
   claim if succeeds {
     any files.load_state(_) returned some(saved) {
@@ -200,7 +200,7 @@ pub fn Store.apply(take self, batch_rows: BatchRows, next_event: fn() -> Event?)
   }
 
   // A withdrawal whose own entry is still damaged stays stuck.
-  store.backlog.remove_finished(store.folder, id => {
+  store.backlog.remove_finished(store.folder, store.ledger, id => {
     (store.files.participants.get(id).has_withdrawn) catch Damaged(_) { false }
   })
 

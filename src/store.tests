@@ -4,13 +4,15 @@ import system { FakeDisk }
 
 with Fs, Disk, FileInfo, FileControl = FakeDisk.new()
 
+const feed = Purpose.feed(backlog.Feed { until: 1000, active: 1 })
+
 fn trial(number: Int, participant: Int) -> Event {
   :trial(Trial { number, participant, data: "trial {number} of {participant}." })
 }
 
 fn apply(folder: Path, events: [Event], batch_rows: Int = default_batch_rows) -> Ledger {
   var at = 0
-  open(find(folder), :feed).apply(batch_rows, () => {
+  open(find(folder), feed).apply(batch_rows, () => {
     event = try events.get(at)
     at += 1
     event
@@ -180,8 +182,7 @@ test "a trial that would leave one out is refused" {
 
 test "the first arrival decides a folder's kind for good, even if it's refused" {
   ingest = Purpose.ingest(backlog.Ingest {})
-  (first, other, kind) =
-    each((Purpose.feed, ingest, Kind.made_up), (ingest, Purpose.feed, Kind.real))
+  (first, other, kind) = each((feed, ingest, Kind.made_up), (ingest, feed, Kind.real))
   create("s", 4, 1)
   folder = find("s")
   for (purpose, event) in [
@@ -227,7 +228,7 @@ test "a feed keeps to its own sample when another takes the folder's name" {
   create("s", 4, 1)
   var taken = 0
   folder = find("s")
-  _ = open(folder, :feed).apply(3, () => {
+  _ = open(folder, feed).apply(3, () => {
     if taken == 5 {
       io.rename("s", "old")
       create("s", 2, 9)
@@ -348,7 +349,7 @@ test "a file that's put back during a command isn't stamped as new" {
 
   var event: Event? = :withdrawal(2)
   folder = find("s")
-  expect open(folder, :feed).apply(7, () => {
+  expect open(folder, feed).apply(7, () => {
     io.open_to_write("s/sample.pages").write_at(0, backup)
     event.take()
   }) fails pages.Damaged { .. }
@@ -371,7 +372,7 @@ test "a feed whose withdrawal meets damage stops exports, and goes on to the sam
   damaged = copy contents[at..at + row_bytes]
 
   var taken = 30
-  _ = open(find("s"), :feed).apply(batch_rows, () => {
+  _ = open(find("s"), feed).apply(batch_rows, () => {
     event = try events.get(taken)
     taken += 1
     event
@@ -426,7 +427,7 @@ test "whatever the events, a batch of them is saved before more are taken" {
   before = saved_events()
   var taken = 0
   folder = find("s")
-  _ = open(folder, :feed).apply(batch_rows, () => {
+  _ = open(folder, feed).apply(batch_rows, () => {
     expect before + taken - saved_events() <= batch_rows
     if taken == 50 { return none }
 
@@ -455,7 +456,7 @@ test "a feed that's partly saved goes on to the same sample, wherever the power 
   changes = each(0..=100)
   Disk.power_loss_after = changes
   var taken = 0
-  _ = open(find("s"), :feed).apply(7, () => {
+  _ = open(find("s"), feed).apply(7, () => {
     event = try events.get(taken)
     taken += 1
     event
