@@ -1,4 +1,5 @@
 // These tests run the real main on a simulated machine.
+import sim
 import server/scenarios {
   CommandResult, check_all_or_nothing, check_concurrent, count_files_containing, main_host,
   power_loss, run_command, start_command, write_file,
@@ -402,5 +403,52 @@ test "a withdrawal that's lost to damage that a trial meets doesn't stop exports
     invert_byte("d/participants.pages", 4096 + 64)
     expect send("d", second_day) == send("calm", second_day)
     expect report_of("d") == report_of("calm")
+  })
+}
+
+// Returns a log of 150 KB, which takes several reads. Each trial's data says whose it is.
+fn day_log(first_trial: Int, first_participant: Int) -> Text {
+  rows = List.filled_by(1200, at => {
+    participant = first_participant + at / 25
+    "trial,{first_trial + at},{participant},{"by {participant} ".repeat(12)}\n"
+  })
+
+  header + rows.join("")
+}
+
+// Ingests today.csv into s, and calls `change` at one of the file operations after it's opened.
+fn ingest_during(operation: Int, change: concurrent fn()) -> CommandResult {
+  (result, _) = sim.pause_at_file_operation(
+    10 + operation,
+    1m,
+    () => run_command("ingest s today.csv"),
+    _ => main_host().run_function(change),
+  )
+
+  result
+}
+
+// As `cp` does, this keeps the file and replaces its contents.
+fn copy_over_log(contents: [u8]) {
+  file = io.open_to_write("today.csv")
+  file.resize(0)
+  file.write_at(0, contents)
+}
+
+const log_changed = "today.csv: the log changed while it was being read; send the original again"
+
+test "a log that's overwritten as it's read leaves no spliced trial" {
+  operation = each(0..50)
+  (day1, day2) = (day_log(1, 1000), day_log(1201, 2000))
+  with_tool(() => {
+    for folder in ["calm", "s"] { _ = output_of("init {folder} --size 1200") }
+    write_file("today.csv", day1)
+    _ = output_of("ingest calm today.csv")
+
+    result = ingest_during(operation, () => copy_over_log(day2))
+    expect run_command("ingest s -", input: day1).exit_code == 0
+    expect report_of("s") == report_of("calm")
+    expect result == failure(log_changed) or (result.exit_code == 0 and operation > 0)
+    expect result.exit_code == 0 or operation < 49  // So every read has had its turn.
   })
 }
