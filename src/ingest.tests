@@ -452,3 +452,55 @@ test "a log that's overwritten as it's read leaves no spliced trial" {
     expect result.exit_code == 0 or operation < 49  // So every read has had its turn.
   })
 }
+
+type Operation = Int where 0 <= it < 50
+type RowCount = Int where 0 <= it <= 1200
+type Offset = Int where 0 <= it <= 160_000
+
+// The other log has the same trial numbers, so no gap gives it away, and rows of the same size.
+type Change =
+  | copied_over(same_rows: RowCount, extra_rows: u8)
+  | being_copied_over(so_far: Offset)
+  | being_written_in_place(so_far: Offset)
+  | cut_short(size: Offset)
+  | grown
+  | rotated
+  | written_again
+
+fn make_change(change: Change, log: Str) {
+  other = day_log(1, 2000)
+  file = io.open_to_write("today.csv")
+  match change {
+    :copied_over(same_rows, extra_rows) => {
+      lines = log.lines()[..=same_rows] + other.lines()[same_rows + 1..]
+      copy_over_log("{lines.join("\n")}\n{"withdrawal,,1000,\n".repeat(extra_rows)}")
+    }
+    :being_copied_over(so_far) => copy_over_log(other.first_bytes(so_far))
+    :being_written_in_place(so_far) => file.write_at(0, other.first_bytes(so_far))
+    :cut_short(size) => file.resize(min(size, log.size))
+    :grown => file.write_at(log.size, "withdrawal,,1000,\ntrial,12")
+    :rotated => {
+      io.rename("today.csv", "yesterday.csv")
+      io.save("today.csv", other)
+    }
+    :written_again => file.write_at(0, log)
+  }
+}
+
+test "however a log changes as it's read, only its own rows are saved" (
+  change: Change,
+  operation: Operation,
+) {
+  log = day_log(1, 1000)
+  whole = log.replace("event,", "").replace("\ntrial,", "\n")
+  with_tool(() => {
+    _ = output_of("init s --size 1200")
+    write_file("today.csv", log)
+    result = ingest_during(operation, () => make_change(change, log))
+    if result.exit_code == 0 or change is :grown | :rotated | :written_again {
+      expect result.exit_code == 0 and output_of("export s") == whole
+    } else {
+      expect result == failure(log_changed) and whole.starts_with(output_of("export s"))
+    }
+  })
+}
