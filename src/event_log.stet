@@ -1,6 +1,7 @@
 // Reads the platform's event log, a row at a time.
 import csv
-import io
+import streams
+import ./log_source
 import ./slots { ParticipantId, Trial, TrialData, TrialNumber }
 import ./store { Event }
 
@@ -28,7 +29,8 @@ pub data Row { line: Int, event: Event }
 pub data BadRow { line: Int, problem: Problem }
 
 pub type Reader {
-  input: io.Reader,
+  source: log_source.Source,
+  input: streams.Buffer,
   rows: csv.LineReader,
   lines_read: Int = 0,
   has_header: Bool = false,
@@ -38,7 +40,7 @@ pub type Reader {
 pub fn open(path: Path?) -> Reader {
   var rows = csv.line_reader(',')
   rows.reread_after_error = true  // Otherwise a misplaced quote could wait for one that closes it.
-  Reader { input: io.reader_or_stdin(path), rows }
+  Reader { source: log_source.open(path), input: streams.Buffer.new(), rows }
 }
 
 // Returns none at the log's end. If a time limit interrupts this, it can be called again.
@@ -90,7 +92,7 @@ fn Reader.wait_for_line(edit self) -> Size? {
     if rest is not none { return line.size + 1 }
 
     wanted = buffered.size + 1
-    if @input.fill(wanted) < wanted { return none }
+    if @input.fill(wanted, () => @source.next_chunk()) < wanted { return none }
   }
 }
 

@@ -6,6 +6,7 @@ import ./backlog
 import ./event_log
 import ./exports
 import ./ingest
+import ./log_source
 import ./made_up
 import ./pages
 import ./pairing
@@ -177,6 +178,8 @@ fn main() -> u8 {
       backlog.Stuck(stuck) => explain_stuck(stuck)
       pages.Damaged(damage) => "{damage.file} is damaged: {damage.problem}"
       event_log.BadRow(row) => explain_bad_row(row.line, row.problem.message)
+      log_source.Changed(log) =>
+        "{log.file}: the log changed while it was being read; send the original again"
       ingest.Gap(gap) =>
         explain_bad_row(gap.line, "expected trial {gap.expected}, so this row would leave a gap")
       exports.Refusal(:inside_sample) => "--out can't be inside the sample's folder"
