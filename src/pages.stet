@@ -264,7 +264,13 @@ pub fn Table.write(self, patch: Patch, stamp: Stamp) {
 }
 
 // Visits every row in order, reading a run of pages at a time. A cancel stops it between runs.
-pub fn Table.each_row<R, E>(self, visit: fn(R) fails E) { @scan(visit, damage => fail damage) }
+pub fn Table.each_row<R, E>(self, visit: fn(R) fails E) {
+  require @staged.is_empty()
+
+  claim before io.File.read_at(_, _, into) { into.size <= 1 << 20 } except [visit]
+
+  @scan(visit, damage => fail damage)
+}
 
 // Like `each_row`, but it goes on past a row that can't be read, unless `on_damage` fails.
 pub fn Table.scan<R, E>(self, visit: fn(R) fails E, on_damage: fn(Damaged) fails E) {
