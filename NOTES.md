@@ -6,8 +6,8 @@ None.
 ## Rules that must always hold
 1. The same seed and events give the same sample, whatever the batch, however often the process is
    killed, and however a log is split, resent or paused.
-2. A withdrawn trial never appears in an export that's made after the withdrawal, and no export is made
-   while a withdrawal is stuck on damage.
+2. A withdrawn trial never appears in an export that's made after the withdrawal, even if some slots come
+   from an older backup. No export is made while a withdrawal is stuck on damage.
 3. Each arrival is considered exactly once.
 4. The sample never exceeds its size.
 5. What's exported after a feed or an ingest is a fair sample of the remaining trials: any two sets of
@@ -28,6 +28,9 @@ None.
     that moment, and none comes twice.
 14. The same seed, events and N give the same limited export.
 15. Making a limited export never changes the sample, its counts or any later export.
+16. Nothing gets ahead of a stuck withdrawal, whenever it starts. After repairs, following the advice gives
+    the sample that there would have been without damage.
+17. Every saved trial was one whole row of a log.
 
 ## Other rules
 - Withdrawing twice changes nothing. A participant who has no trials yet may withdraw. A mistyped number
@@ -37,8 +40,8 @@ None.
 - The made-up platform may pick someone who has withdrawn already, so `withdrawals` can be fewer than
   `--withdraw-every` suggests.
 - `--active` and `--withdraw-every` decide the events and aren't saved, so a feed that's run again needs
-  the same ones. With others it goes on, without warning, to another sample. `--batch` never changes the
-  sample.
+  the same ones. With others it goes on, without warning, to another sample, unless its withdrawal is stuck.
+  `--batch` never changes the sample.
 - A feed that's killed keeps each batch that it had committed, so it loses no more than the last.
 - A feed whose `--until` has been reached already does nothing, and succeeds.
 - In a log, any cell may be quoted, even in the header, and a number may have leading zeros. A line of
@@ -46,14 +49,20 @@ None.
   include its line ending.
 - A log's withdrawals that ingest never gets to don't stop exports. That covers those after a bad row or a
   stuck withdrawal, and those in a log that's refused on account of one.
-- A log that's an ordinary file is read as far as it went when ingest began.
+- A log that's an ordinary file is read as far as it went when ingest began. One that's cut short counts as
+  changed. A change after ingest has read all of it does no harm, and isn't reported.
 - Withdrawals alone don't decide a folder's kind. The wrong command is refused even if it has nothing to
   apply, and an ingest is refused before it waits for any input.
 - A withdrawal that's lost to a disk error, or to damage that a trial meets, doesn't stop exports. Damage
   that keeps an ingest from opening the sample is met by the first row that it has yet to apply or skip.
 - When a log's withdrawal is stuck, the rows before it are saved. Another ingest may skip repeats, but is
-  refused at any event that would get ahead of that withdrawal. The ingest that finishes it goes on to its
-  log's end, ahead of any `withdraw` that was stuck behind it. If it's killed first, that `withdraw` is next.
+  refused at any event that would get ahead of that withdrawal. Any log that has it in its place counts as
+  that log, and goes on to its end or its first bad row, ahead of any `withdraw` that's stuck behind it.
+- When a feed's withdrawal is stuck, another feed is refused at the first event that isn't the stuck feed's
+  too. It can only go beyond that feed's `--until` if nothing is stuck behind.
+- A command that's run again keeps its place in the advice until it has got to its end, even if it's killed
+  or meets more damage. But once its own withdrawal is finished, the next `withdraw` isn't refused, since a
+  live log may never end. If nothing is stuck behind it, exports go on from then.
 - `init` with the same size and seed leaves an existing sample as it is. With others it fails, as it
   does if the folder has a sample's files but has lost its `state`, or has other data under their
   names.
@@ -64,6 +73,8 @@ None.
 - `status` and `init` aren't refused on account of a stuck withdrawal.
 - An export is in the order of the slots. One that meets damage prints nothing, and exits with 1.
   `--out` can't be inside the sample's folder.
+- Once anyone has withdrawn, an export also fails on damage to their row of `participants.pages`. Damage to
+  other rows there only stops it in the rare case that it has to look one up.
 - A limited export fails on any damage that the whole one would meet, even in a trial that it wouldn't pick.
   It also fails if the slots have more or fewer trials than the counts say.
 - Erasing means overwriting in the files. What the file system keeps in freed blocks is out of reach.

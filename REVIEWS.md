@@ -1,5 +1,8 @@
 # Reviews
 
+Of the bugs below, two are still open: the exit code when counts can't be printed, and `status` failing while a
+partly saved withdrawal is stuck. The others have been fixed, and so has the old page that brought trials back.
+
 ## 2027-01-08, at b2304f3: a second look at the same code
 
 Four more bugs. Three are in the order of stuck withdrawals, and so need damage. The fourth is an exit code.
