@@ -89,6 +89,44 @@ test "overlapping logs, a gap and a half-written row" {
   })
 }
 
+test "a second header stops a log, and all that came before it is kept" {
+  log = """
+    "event",trial,participant,data
+    trial,1,7,a
+    "trial","02","008",b
+    trial,3,9,c
+    trial,4,7,d
+    trial,5,8,e
+    trial,6,9,f
+    withdrawal,,007,
+    trial,7,10,g
+    trial,8,7,late
+    trial,9,10,h
+    trial,10,8,i
+    event,trial,participant,data
+    withdrawal,,8,
+
+    """
+  with_tool(() => {
+    expect output_of("init t --size 4 --seed 3") == ""
+    expect run_command("ingest t -", input: log)
+      == bad_row(13, "the event isn't trial or withdrawal")
+
+    // None of these changes the sample.
+    expect output_of("init t --size 4 --seed 3") == ""
+    expect run_command("init t --size 5 --seed 3")
+      == failure("that folder has a sample already, of size 4 and seed 3")
+    expect run_command("export t --out t/state")
+      == failure("--out can't be inside the sample's folder")
+
+    expect output_of("status t")
+      == "size 4\nseed 3\narrivals 10\nrefused 1\n"
+        + "withdrawals 1\npopulation 7\nsampled 4\nunpaired 0\n"
+    expect output_of("export t --limit 2") == "trial,participant,data\n10,8,i\n2,8,b\n"
+    expect output_of("export t") == "trial,participant,data\n10,8,i\n2,8,b\n3,9,c\n6,9,f\n"
+  })
+}
+
 // Returns the rows of a log that has a feed's events.
 fn rows_of_feed(seed: Int, until: Size) -> List<Text> {
   plan = made_up.Plan { seed, until, active: 9, withdraw_every: 15 }
