@@ -4,25 +4,13 @@
 // disk may be full. The name has just enough to know the command that failed, and running that
 // again is like running it after a kill.
 import io
-import ./made_up { Positive }
+import ./made_up { Plan, Positive }
 import ./pages { Damaged }
 import ./slots { ParticipantId }
 import ./state { Kind, Ledger }
 
 // What a sample is being opened for.
-pub type Purpose = status | export | feed(Feed) | ingest(Ingest) | withdraw(ParticipantId)
-
-// The options that decide a feed's events, as in `made_up.Plan`.
-pub data Feed { until: Size, active: Positive, withdraw_every: Positive? = none }
-
-// Whether this feed's next change, after so many trials, is also one of the other feed's.
-fn Feed.agrees_with(self, other: Feed, arrivals: Size, leaver: ParticipantId?) -> Bool {
-  has_withdrawal =
-    leaver is not none or (other.withdraw_every is some(n) and (arrivals + 1) % n == 0)
-  arrivals < other.until
-    and @active == other.active
-    and (@withdraw_every == other.withdraw_every or not has_withdrawal)
-}
+pub type Purpose = status | export | feed(Plan) | ingest(Ingest) | withdraw(ParticipantId)
 
 // - `begins_with`: who withdraws in the first row to be applied, if anyone does.
 // - `place`: what `Backlog.place` gave after the log's earlier rows.
@@ -59,7 +47,7 @@ fn Withdrawal.order(self) -> (Size, Bool, Size, Size) {
 // Where a withdrawal came from, and how many events came before it. They may not all be saved.
 pub type Source =
   | withdraw
-  | feed(arrivals: Size, options: Feed?)  // An older version didn't record the options.
+  | feed(arrivals: Size, options: Plan?)  // An older version didn't record the options.
   | log(arrivals: Size, withdrawals: Size)
   | next_in_log  // The sample couldn't be opened, so it follows whatever is saved.
 
@@ -105,7 +93,7 @@ fn parse(file_name: Str) -> Withdrawal? {
       5 => :next_in_log
       6 => :feed(try size_at(words, 5), none)
       8 => :log(try size_at(words, 5), try size_at(words, 7))
-      else => :feed(try size_at(words, 5), Feed {
+      else => :feed(try size_at(words, 5), Plan {
         until: try size_at(words, 7),
         active: try Positive.of(try size_at(words, 9)),
         withdraw_every: Positive.of(try size_at(words, 11)),
@@ -214,7 +202,8 @@ fn Backlog.belongs_with(self, stuck: Withdrawal, ledger: Ledger, leaver: Partici
 
   match (@purpose, stuck.source) {
     (:withdraw(_), _) => leaver == stuck.participant
-    (:feed(own), :feed(_, some(options))) => own.agrees_with(options, ledger.arrivals, leaver)
+    (:feed(own), :feed(_, some(options))) =>
+      own.agrees_with(options, ledger.arrivals, is_withdrawal: leaver is not none)
     (:feed(_), :feed(_, none)) | (:ingest(_), :log(_, _) | :next_in_log) =>
       @is_own(stuck) or leaver == stuck.participant or stuck.source.has_room(ledger, leaver)
     else => false
@@ -255,7 +244,7 @@ fn Backlog.add_from_feed(
   folder: io.Folder,
   participant: ParticipantId,
   ledger: Ledger,
-  options: Feed,
+  options: Plan,
 ) {
   // A feed that's out of turn can't wait for a later one, since its trials will be gone by then.
   if not @is_turn_of(each => @belongs_with(each, ledger, participant)) { return }

@@ -129,8 +129,8 @@ test "a second header stops a log, and all that came before it is kept" {
 
 // Returns the rows of a log that has a feed's events.
 fn rows_of_feed(seed: Int, until: Size) -> List<Text> {
-  plan = made_up.Plan { seed, until, active: 9, withdraw_every: 15 }
-  var events = made_up.Feed.new(plan, 0), rows = List<Text>()
+  plan = made_up.Plan { until, active: 9, withdraw_every: 15 }
+  var events = made_up.Feed.new(seed, plan, 0), rows = List<Text>()
   while events.next() is some(event) {
     rows.push(match event {
       :trial(trial) => "trial,{trial.number},{trial.participant},{trial.data}\n"

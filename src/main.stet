@@ -16,40 +16,40 @@ import ./store
 
 // Keeps a fair random sample of an experiment platform's trials in a folder.
 type Command =
-  | init(dir: cli.File, Init)  // make an empty sample
-  | feed(dir: cli.File, Feed)  // feed it made-up trials, from where the last feed stopped
+  | init(dir: cli.File, InitOptions)  // make an empty sample
+  | feed(dir: cli.File, FeedOptions)  // feed it made-up trials, from where the last feed stopped
   // apply an event log, or - for standard input
-  | ingest(dir: cli.File, file: cli.FileOrDash, Ingest)
+  | ingest(dir: cli.File, file: cli.FileOrDash, IngestOptions)
   | withdraw(dir: cli.File, participant: ParticipantId)  // remove a participant's trials for good
-  | export(dir: cli.File, Export)                        // print the sample as CSV
+  | export(dir: cli.File, ExportOptions)                 // print the sample as CSV
   | status(dir: cli.File)                                // print its counts
 
-data Init {
+data InitOptions {
   size: pairing.Capacity,  // the most trials that the sample holds
   seed: Int = 1,           // decides which trials are made up, and which are sampled
 }
 
-data Feed {
+data FeedOptions {
   until: Size,  // stop after the trial with this number
   active: made_up.Positive = 20,  // how many participants take part at a time
   withdraw_every: made_up.Positive?,  // have someone withdraw before every Nth trial
   batch: store.BatchRows = store.default_batch_rows,  // stage this many rows between writes
 }
 
-data Ingest {
+data IngestOptions {
   batch: store.BatchRows = store.default_batch_rows,  // stage this many rows between writes
 }
 
-data Export {
+data ExportOptions {
   out: cli.File?,            // save it to this file, whole or not at all
   limit: pairing.Capacity?,  // export only this many trials, picked at random
 }
 
 Command is cli.Cli
-Init is cli.Cli
-Feed is cli.Cli
-Ingest is cli.Cli
-Export is cli.Cli
+InitOptions is cli.Cli
+FeedOptions is cli.Cli
+IngestOptions is cli.Cli
+ExportOptions is cli.Cli
 
 // An open store holds up every other command, and any output may have to wait for its reader. So
 // only these open one. None of them returns it, and none has a way to reach a reader.
@@ -62,16 +62,16 @@ claim never uses store.open except [
   ingest.Target.apply,
 ]
 
-fn feed(path: Path, options: Feed) -> Ledger {
+fn feed(path: Path, options: FeedOptions) -> Ledger {
   claim never uses Stdout
   claim never uses Log except [store.open]
   claim before store.Store.apply(_, batch_rows, _) { batch_rows == options.batch }
 
+  FeedOptions { until, active, withdraw_every, .. } = options
+  plan = made_up.Plan { until, active, withdraw_every }
   folder = store.find(path)
-  Feed { until, active, withdraw_every, .. } = options
-  sample = store.open(folder, :feed(backlog.Feed { until, active, withdraw_every }))
-  plan = made_up.Plan { seed: sample.ledger.seed, until, active, withdraw_every }
-  var events = made_up.Feed.new(plan, sample.ledger.arrivals)
+  sample = store.open(folder, :feed(plan))
+  var events = made_up.Feed.new(sample.ledger.seed, plan, sample.ledger.arrivals)
   sample.apply(options.batch, () => events.next())
 }
 

@@ -581,8 +581,8 @@ test "whenever two samples swap names, a command acts on one of them and leaves 
 data Arrival { trial: slots.Trial, after_withdrawal_of: ParticipantId? }
 
 // Returns the plan's trials whose participants never withdraw.
-fn remaining_arrivals(plan: made_up.Plan) -> List<Arrival> {
-  var events = made_up.Feed.new(plan, 0), arrivals = List<Arrival>()
+fn remaining_arrivals(seed: Int, plan: made_up.Plan) -> List<Arrival> {
+  var events = made_up.Feed.new(seed, plan, 0), arrivals = List<Arrival>()
   var withdrawn = Set<Int>(), just_withdrew: ParticipantId? = none
   while events.next() is some(event) {
     match take event {
@@ -647,7 +647,7 @@ fn expect_fair_export(
     export = output_of("export s {limited}")
   })
 
-  remaining = remaining_arrivals(made_up.Plan { seed, until, active, withdraw_every })
+  remaining = remaining_arrivals(seed, made_up.Plan { until, active, withdraw_every })
   rows = export.lines()[1..]
   exported = Set.of(rows.map(row => row.cut(',').0.to_int() else panic("it has a number")))
   expect remaining.count(arrival => exported.has(arrival.trial.number)) == rows.size

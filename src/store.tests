@@ -1,10 +1,11 @@
 import io
 import random
 import system { FakeDisk }
+import ./made_up
 
 with Fs, Disk, FileInfo, FileControl = FakeDisk.new()
 
-const feed = Purpose.feed(backlog.Feed { until: 1000, active: 1 })
+const feed = Purpose.feed(made_up.Plan { until: 1000, active: 1 })
 
 fn trial(number: Int, participant: Int) -> Event {
   :trial(Trial { number, participant, data: "trial {number} of {participant}." })
