@@ -11,6 +11,7 @@ import ./pages { Damaged }
 import ./slots { ParticipantId }
 import ./state { Ledger }
 import ./store { BatchRows }
+import ./stuck_records
 
 // A row may wait a second for more input. This leaves some of that for a busy machine.
 const max_wait = 500ms
@@ -21,8 +22,8 @@ pub data Summary { ledger: Ledger, skipped: Int }
 // The row at this line would leave out the expected trial.
 pub data Gap { line: Int, expected: Int }
 
-// `place` is as in `backlog.Ingest`.
-type Target { folder: io.Folder, batch_rows: BatchRows, place: backlog.Withdrawal? = none }
+// `placeholder` is as in `backlog.Ingest`.
+type Target { folder: io.Folder, batch_rows: BatchRows, placeholder: stuck_records.Record? = none }
 
 // Reads standard input if there's no `log_path`.
 pub fn run(path: Path, log_path: Path?, batch_rows: BatchRows) -> Summary {
@@ -44,7 +45,7 @@ pub fn run(path: Path, log_path: Path?, batch_rows: BatchRows) -> Summary {
 }
 
 fn Target.leave_place(self) {
-  if @place is some(place) { backlog.leave(@folder, place) }
+  if @placeholder is some(placeholder) { backlog.leave(@folder, placeholder) }
 }
 
 fn Target.take_turns(edit self, edit log: event_log.Reader) -> Summary {
@@ -110,7 +111,7 @@ fn Target.apply(
   claim never uses Stdout
   claim never uses Log except [store.open]
 
-  sample = store.open(@folder, :ingest(backlog.Ingest { begins_with, place: @place }))
+  sample = store.open(@folder, :ingest(backlog.Ingest { begins_with, placeholder: @placeholder }))
   (usable, skipped) = survey(rows, sample.ledger.arrivals)
   var next: Size = 0, stuck = copy sample.backlog
   ledger = sample.apply(@batch_rows, () => {
@@ -120,7 +121,7 @@ fn Target.apply(
     rows[last_taken].event
   })
 
-  @place = stuck.place()
+  @placeholder = stuck.placeholder()
   if rows.get(usable) is some(row) { fail Gap { line: row.line, expected: ledger.arrivals + 1 } }
   Summary { ledger, skipped }
 }

@@ -13,6 +13,7 @@ import ./pairing
 import ./slots { ParticipantId }
 import ./state { Ledger }
 import ./store
+import ./stuck_records
 
 // Keeps a fair random sample of an experiment platform's trials in a folder.
 type Command =
@@ -143,18 +144,18 @@ fn explain(refusal: store.Refusal) -> Text {
   }
 }
 
-fn explain_command(withdrawals: [backlog.Withdrawal]) -> Text {
-  listed = withdrawals
+fn explain_command(records: [stuck_records.Record]) -> Text {
+  listed = records
     .map(each => {
       withdrawal = "participant {each.participant}'s withdrawal"
-      match each.source {
+      match each.origin {
         :withdraw | :next_in_log => withdrawal
         :feed(trials, _) | :log(trials, _) => "{withdrawal} after trial {trials}"
       }
     })
     .join(" and ")
 
-  match withdrawals[0].source {
+  match records[0].origin {
     :withdraw => listed
     :feed(_, _) => "the feed with {listed}"
     :log(_, _) | :next_in_log => "the ingest with {listed}"
@@ -162,7 +163,7 @@ fn explain_command(withdrawals: [backlog.Withdrawal]) -> Text {
 }
 
 fn explain_stuck(stuck: backlog.Stuck) -> Text {
-  commands = stuck.withdrawals.chunks_by(each => each.turn).map(turn => explain_command(turn))
+  commands = stuck.records.chunks_by(each => each.place).map(records => explain_command(records))
   "a withdrawal is stuck on damage; put that right, and run again {commands.join(", then ")}"
 }
 

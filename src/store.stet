@@ -58,7 +58,7 @@ pub spec fn Store.is_sound(self) -> Bool { @files.agree_with(@ledger) }
 pub spec fn Store.is_idle(self) -> Bool { @is_sound() and @ledger.leaving is none }
 
 // It's idle, and no withdrawal is stuck on damage.
-pub spec fn Store.may_export(self) -> Bool { @is_idle() and @backlog.withdrawals.is_empty() }
+pub spec fn Store.may_export(self) -> Bool { @is_idle() and @backlog.records.is_empty() }
 
 // The two differ at most in which of their rows have been written.
 spec fn Store.is_like(self, other: Store) -> Bool {
