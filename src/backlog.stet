@@ -28,10 +28,13 @@ pub fn Purpose.kind(self) -> Kind? {
 // A command is refused on account of these withdrawals.
 pub data Stuck { records: List<Record> }
 
-// `sent` has those of their participants whose withdrawals this command has applied or repeated.
+// The queue, as one command sees it.
+// - `started_after`: the trials that were saved when this command was admitted.
+// - `sent`: those in the records whose withdrawals this command has applied or repeated.
 pub type Backlog {
   purpose: Purpose,
   pub readonly records: List<Record>,
+  started_after: Size = 0,
   sent: List<ParticipantId> = [],
 }
 
@@ -48,9 +51,22 @@ pub fn Backlog.note_sent(edit self, participant: ParticipantId) {
   if @records.any(each => each.participant == participant) { @sent.push_unique(participant) }
 }
 
-fn Backlog.has_sent(self, withdrawal: Record) -> Bool {
-  @sent.has(withdrawal.participant)
-    or (@purpose is :ingest(ingest) and ingest.placeholder == withdrawal)
+// Whether this command has got beyond the record's withdrawal.
+fn Backlog.has_passed(self, record: Record) -> Bool {
+  @sent.has(record.participant) or match @purpose {
+    :feed(_) => @started_after_withdrawal_of(record.participant)
+    :ingest(ingest) => ingest.placeholder == record
+    :status | :export | :withdraw(_) => false
+  }
+}
+
+// A feed goes on from the saved trials, so it never sends a withdrawal from before the last one.
+fn Backlog.started_after_withdrawal_of(self, participant: ParticipantId) -> Bool {
+  @records.any(record => {
+    record.participant == participant
+      and record.origin is :feed(arrivals, _)
+      and arrivals < @started_after
+  })
 }
 
 fn Backlog.is_last_of_place(self, withdrawal: Record) -> Bool {
@@ -60,7 +76,7 @@ fn Backlog.is_last_of_place(self, withdrawal: Record) -> Bool {
 // A command whose options aren't recorded is known by its stuck withdrawals. Once it has sent the
 // last of them, it may go on to its end.
 fn Backlog.is_own(self, withdrawal: Record) -> Bool {
-  withdrawal.origin is not :withdraw and @has_sent(withdrawal) and @is_last_of_place(withdrawal)
+  withdrawal.origin is not :withdraw and @has_passed(withdrawal) and @is_last_of_place(withdrawal)
 }
 
 // Returns what keeps this log's place until it next opens the sample.
@@ -78,36 +94,32 @@ pub fn leave(folder: io.Folder, placeholder: Record) {
 fn Backlog.is_turn_of(self, matches: fn(Record) -> Bool) -> Bool {
   for each in @records {
     if matches(each) { return true }
-    if not each.is_finished and not @has_sent(each) { return false }
+    if not each.is_finished and not @has_passed(each) { return false }
   }
 
   true
 }
 
-// Refuses a command whose every change would get ahead of a stuck withdrawal, and so give another
-// sample. A `withdraw` that's refused is stuck too.
-pub fn Backlog.check_turn(edit self, folder: io.Folder, ledger: Ledger) {
+// Lets the command start on a sample with this ledger, or else refuses it. A `withdraw` that's
+// refused joins the queue, so that its trials aren't exported meanwhile.
+pub fn Backlog.admit_or_queue(edit self, folder: io.Folder, ledger: Ledger) {
   claim if succeeds { @records == old @records }
 
-  match @purpose {
-    :status | :export => return
-    :feed(_) => {
-      // A feed goes on from the saved trials, so it won't send a withdrawal from before the last.
-      @sent = @records.filter_map(each => {
-        is_past = each.origin is :feed(arrivals, _) and ledger.arrivals > arrivals
-        if is_past { each.participant } else { none }
-      })
+  @started_after = ledger.arrivals
+  if @may_start(ledger) { return }
 
-      if @is_turn_of(each => each.origin is :feed(_, _)) { return }
-    }
-    :ingest(_) => if @is_turn_of(each => each.origin.is_log()) { return }
-    :withdraw(participant) => {
-      if @is_turn_of(each => @belongs_with(each, ledger, participant)) { return }
-      @add(folder, participant, :withdraw)
-    }
-  }
-
+  if @purpose is :withdraw(participant) { @add(folder, participant, :withdraw) }
   fail Stuck { records: @records }
+}
+
+// A command may not start if its every change would get ahead of a stuck withdrawal.
+fn Backlog.may_start(self, ledger: Ledger) -> Bool {
+  match @purpose {
+    :status | :export => true
+    :feed(_) => @is_turn_of(each => each.origin is :feed(_, _))
+    :ingest(_) => @is_turn_of(each => each.origin.is_log())
+    :withdraw(participant) => @is_turn_of(each => @belongs_with(each, ledger, participant))
+  }
 }
 
 // Any feed or log may come while a withdrawal is stuck, even one that lacks it. So this is asked
@@ -215,7 +227,7 @@ pub fn Backlog.remove_finished<E>(
   // Opening the sample finishes one that was partly saved, but its feed or log is still awaited.
   next_place = @records.first_where(each => not each.is_finished)?.place
   unfinished = @records.filter(each => {
-    is_awaited = each.place == next_place and each.origin is not :withdraw and not @has_sent(each)
+    is_awaited = each.place == next_place and each.origin is not :withdraw and not @has_passed(each)
     not each.is_finished and (is_awaited or not has_withdrawn(each.participant))
   })
 

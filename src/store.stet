@@ -113,7 +113,7 @@ pub fn open(
   (ledger, opened) = {
     saved = files.load_state(folder) else fail Refusal.no_sample
     kind = kind_for(purpose, saved.ledger)
-    stuck.check_turn(folder, saved.ledger)
+    stuck.admit_or_queue(folder, saved.ledger)
     (Ledger { ..saved.ledger, kind }, files.open(folder, saved, held))
   } catch Damaged(damage) {
     fail stuck.record(folder, damage)
