@@ -2,6 +2,10 @@
 //
 // The commands that failed wait in a queue, which stuck_records keeps on the disk. If they're run
 // again in that order, with nothing ahead of them, the sample is what it would have been.
+//
+// The engine calls `open` and `admit_or_queue` as a command starts, `check_change` before each new
+// event, and `note_sent` after each withdrawal. It ends with `remove_finished`, or with `record` if
+// it meets damage. Only `is_own` decides whether a record is this command's.
 import io
 import ./made_up { Plan }
 import ./pages { Damaged }
@@ -47,8 +51,53 @@ pub fn open(folder: io.Folder, purpose: Purpose) -> Backlog {
   Backlog { purpose, records }
 }
 
-pub fn Backlog.note_sent(edit self, participant: ParticipantId) {
-  if @records.any(each => each.participant == participant) { @sent.push_unique(participant) }
+// A record doesn't say which process made it. A command that's run again is known by these clues.
+type Clue =
+  | kind                                         // It's a feed, or it's an ingest.
+  | next_change(Ledger, leaver: ParticipantId?)  // It's about to apply a trial or this withdrawal.
+  | progress                                     // It has got beyond certain withdrawals.
+  | stuck_on(ParticipantId)                      // It can't finish this withdrawal.
+
+// Whether the record counts as this command's, going by that clue.
+fn Backlog.is_own(self, record: Record, clue: Clue) -> Bool {
+  is_same_kind = match record.origin {
+    :withdraw => @purpose is :withdraw(_)
+    :feed(_, _) => @purpose is :feed(_)
+    :log(_, _) | :next_in_log => @purpose is :ingest(_)
+  }
+
+  match clue {
+    :kind => is_same_kind
+    :next_change(ledger, leaver) => if @purpose is :withdraw(_) {
+      // A `withdraw` may finish any command's withdrawal.
+      leaver == record.participant and record.origin.is_due(ledger)
+    } else {
+      is_same_kind and @could_come_next(record, ledger, leaver)
+    }
+    :progress => @has_caught_up(record)
+    :stuck_on(participant) => participant == record.participant
+      and (@purpose is :withdraw(_) or record.origin is not :withdraw)
+  }
+}
+
+// Whether the change could be the next one of the feed or the log that the record came from.
+fn Backlog.could_come_next(self, record: Record, ledger: Ledger, leaver: ParticipantId?) -> Bool {
+  if leaver == record.participant and not record.origin.is_due(ledger) { return false }
+  if @purpose is :feed(plan) and record.origin is :feed(_, some(recorded)) {
+    return plan.agrees_with(recorded, ledger.arrivals, is_withdrawal: leaver is not none)
+  }
+
+  // With no plan to go by, the change may be before the withdrawal, be it, or follow it.
+  record.origin.has_room(ledger, leaver) or leaver == record.participant or @has_caught_up(record)
+}
+
+// Whether the record is the last of a feed's or a log's, and this command has got beyond it.
+fn Backlog.has_caught_up(self, record: Record) -> Bool {
+  record.origin is not :withdraw and @has_passed(record) and @is_last_in_place(record)
+}
+
+fn Backlog.is_last_in_place(self, record: Record) -> Bool {
+  @records.last_where(other => other.place == record.place) == record
 }
 
 // Whether this command has got beyond the record's withdrawal.
@@ -69,35 +118,27 @@ fn Backlog.started_after_withdrawal_of(self, participant: ParticipantId) -> Bool
   })
 }
 
-fn Backlog.is_last_of_place(self, withdrawal: Record) -> Bool {
-  @records.last_where(each => each.place == withdrawal.place) == withdrawal
+pub fn Backlog.note_sent(edit self, participant: ParticipantId) {
+  if @records.any(record => record.participant == participant) { @sent.push_unique(participant) }
 }
 
-// A command whose options aren't recorded is known by its stuck withdrawals. Once it has sent the
-// last of them, it may go on to its end.
-fn Backlog.is_own(self, withdrawal: Record) -> Bool {
-  withdrawal.origin is not :withdraw and @has_passed(withdrawal) and @is_last_of_place(withdrawal)
+// Where a command stands in the queue.
+type Standing =
+  | at_front(own: Record)  // Nothing holds up the first of its own records.
+  | held_up                // Another command's withdrawal has to be finished first.
+  | free                   // It has no record, and none holds it up.
+
+fn Standing.own(self) -> Record? {
+  if self is :at_front(own) { own } else { none }
 }
 
-// Returns what keeps this log's place until it next opens the sample.
-pub fn Backlog.placeholder(self) -> Record? {
-  @records.first_where(each => @is_own(each))?.finished()
-}
-
-// Gives up a log's place, once it has ended.
-pub fn leave(folder: io.Folder, placeholder: Record) {
-  _lock = folder.lock()
-  stuck_records.remove(folder, placeholder)
-}
-
-// Whether no unfinished withdrawal comes before the first one that `matches`.
-fn Backlog.is_turn_of(self, matches: fn(Record) -> Bool) -> Bool {
-  for each in @records {
-    if matches(each) { return true }
-    if not each.is_finished and not @has_passed(each) { return false }
+fn Backlog.standing(self, clue: Clue) -> Standing {
+  for record in @records {
+    if @is_own(record, clue) { return :at_front(record) }
+    if not record.is_finished and not @has_passed(record) { return :held_up }
   }
 
-  true
+  :free
 }
 
 // Lets the command start on a sample with this ledger, or else refuses it. A `withdraw` that's
@@ -108,7 +149,12 @@ pub fn Backlog.admit_or_queue(edit self, folder: io.Folder, ledger: Ledger) {
   @started_after = ledger.arrivals
   if @may_start(ledger) { return }
 
-  if @purpose is :withdraw(participant) { @add(folder, participant, :withdraw) }
+  if @purpose is :withdraw(participant) {
+    record = @record_for(participant, :withdraw, own: none)
+    stuck_records.save(folder, record)
+    @records.push_unique(record)
+  }
+
   fail Stuck { records: @records }
 }
 
@@ -116,137 +162,119 @@ pub fn Backlog.admit_or_queue(edit self, folder: io.Folder, ledger: Ledger) {
 fn Backlog.may_start(self, ledger: Ledger) -> Bool {
   match @purpose {
     :status | :export => true
-    :feed(_) => @is_turn_of(each => each.origin is :feed(_, _))
-    :ingest(_) => @is_turn_of(each => each.origin.is_log())
-    :withdraw(participant) => @is_turn_of(each => @belongs_with(each, ledger, participant))
+    :feed(_) | :ingest(_) => @standing(:kind) is not :held_up
+    :withdraw(participant) => @standing(:next_change(ledger, participant)) is not :held_up
   }
 }
 
 // Any feed or log may come while a withdrawal is stuck, even one that lacks it. So this is asked
 // before each new trial, and before each new withdrawal with its `leaver`.
 pub fn Backlog.check_change(self, ledger: Ledger, leaver: ParticipantId?) {
-  if not @is_turn_of(each => @belongs_with(each, ledger, leaver)) {
-    fail Stuck { records: @records }
-  }
-}
-
-// Whether that change could be the next one of the command that this withdrawal came from.
-fn Backlog.belongs_with(self, stuck: Record, ledger: Ledger, leaver: ParticipantId?) -> Bool {
-  if leaver == stuck.participant and not stuck.origin.is_due(ledger) { return false }
-
-  match (@purpose, stuck.origin) {
-    (:withdraw(_), _) => leaver == stuck.participant
-    (:feed(own), :feed(_, some(options))) =>
-      own.agrees_with(options, ledger.arrivals, is_withdrawal: leaver is not none)
-    (:feed(_), :feed(_, none)) | (:ingest(_), :log(_, _) | :next_in_log) =>
-      @is_own(stuck) or leaver == stuck.participant or stuck.origin.has_room(ledger, leaver)
-    else => false
-  }
+  if @records.is_empty() { return }  // This is the usual case, and it has to be quick.
+  if @standing(:next_change(ledger, leaver)) is :held_up { fail Stuck { records: @records } }
 }
 
 // Records that an event's withdrawal met this damage with the sample at that ledger, or else that
 // the command did, if it's a `withdraw` or begins with one. Returns the failure to report.
 pub fn Backlog.record(
-  edit self,
+  self,
   folder: io.Folder,
   take damage: Damaged,
   event: (ParticipantId, Ledger)? = none,
 ) -> Damaged {
-  {
-    match (@purpose, event) {
-      (:withdraw(participant), _) => @add(folder, participant, :withdraw)
-      (:feed(options), some((participant, ledger))) =>
-        @add_from_feed(folder, participant, ledger, options)
-      (:ingest(_), some((participant, ledger))) =>
-        @add(folder, participant, :log(ledger.arrivals, ledger.withdrawals), @place_of_log())
-      (:ingest(Ingest { begins_with: some(participant), .. }), none) =>
-        @add(folder, participant, :next_in_log, @place_of_log())
-      else => {}
-    }
-
-    damage
-  } catch io.Error(e) {
-    Damaged {
-      ..damage,
-      problem: "{damage.problem}, and exports may not be stopped: {e.unquoted()}",
-    }
+  @save_record(folder, event) catch io.Error(e) {
+    problem = "{damage.problem}, and exports may not be stopped: {e.unquoted()}"
+    return Damaged { ..damage, problem }
   }
+
+  damage
 }
 
-fn Backlog.add_from_feed(
-  edit self,
-  folder: io.Folder,
-  participant: ParticipantId,
-  ledger: Ledger,
-  options: Plan,
-) {
-  // A feed that's out of turn can't wait for a later one, since its trials will be gone by then.
-  if not @is_turn_of(each => @belongs_with(each, ledger, participant)) { return }
+fn Backlog.save_record(self, folder: io.Folder, event: (ParticipantId, Ledger)?) {
+  record = match (@purpose, event) {
+    (:withdraw(participant), _) => @record_for(participant, :withdraw, own: none)
+    (:feed(plan), some((participant, ledger))) => {
+      standing = @standing(:next_change(ledger, participant))
 
-  own = @records.first_where(each => @belongs_with(each, ledger, participant))
-  first_options = if own?.origin is some(:feed(_, some(first))) { first } else { options }
-  @add(folder, participant, :feed(ledger.arrivals, first_options), own?.place)
-}
+      // A feed can't wait behind another command, since its trials will be gone by then.
+      if standing is :held_up { return }
 
-// Returns the place that this log is taking, if it's one that's being sent again.
-fn Backlog.place_of_log(self) -> Size? {
-  own = try @records.first_where(each => @is_own(each))
-  if @is_turn_of(each => each == own) { own.place } else { none }
-}
-
-// A command that's stuck again keeps its `own_place`, and any other goes last.
-fn Backlog.add(
-  edit self,
-  folder: io.Folder,
-  participant: ParticipantId,
-  origin: Origin,
-  own_place: Size? = none,
-) {
-  known = @records.first_where(each => {
-    each.participant == participant and match own_place {
-      some(place) => each.place == place
-      none => origin is :withdraw or each.origin is not :withdraw
+      own = standing.own()
+      first_plan = if own?.origin is some(:feed(_, some(first))) { first } else { plan }
+      @record_for(participant, :feed(ledger.arrivals, first_plan), own)
     }
-  })
-
-  place = own_place else ((@records.last()?.place else 0) + 1)
-  stuck = known else Record { place, participant, origin }
-  @records.push_unique(stuck)
+    (:ingest(_), some((participant, ledger))) => {
+      own = @standing(:progress).own()
+      @record_for(participant, :log(ledger.arrivals, ledger.withdrawals), own)
+    }
+    (:ingest(Ingest { begins_with: some(participant), .. }), none) =>
+      @record_for(participant, :next_in_log, @standing(:progress).own())
+    else => return
+  }
 
   // One that's there already may be from a command that was killed before it synced the name.
-  stuck_records.save(folder, stuck)
+  stuck_records.save(folder, record)
 }
 
-// Call this only once the ledger, and the withdrawals that `has_withdrawn` accepts, are durable.
+// A command that has its `own` record at the front keeps that place, and any other goes to the
+// back. Neither gets a second record for the same participant.
+fn Backlog.record_for(self, participant: ParticipantId, origin: Origin, own: Record?) -> Record {
+  if own?.place is some(place) {
+    known = @records.first_where(other => other.place == place and other.participant == participant)
+    return known else Record { place, participant, origin }
+  }
+
+  known = @records.first_where(other => @is_own(other, :stuck_on(participant)))
+  known else Record { place: (@records.last()?.place else 0) + 1, participant, origin }
+}
+
+// Removes the records of finished withdrawals, or makes them placeholders. Call this only once the
+// ledger, and the withdrawals that `has_withdrawn` accepts, are durable.
 pub fn Backlog.remove_finished<E>(
   self,
   folder: io.Folder,
   ledger: Ledger,
   has_withdrawn: fn(ParticipantId) -> Bool fails E | io.Error,
 ) {
-  // Opening the sample finishes one that was partly saved, but its feed or log is still awaited.
-  next_place = @records.first_where(each => not each.is_finished)?.place
-  unfinished = @records.filter(each => {
-    is_awaited = each.place == next_place and each.origin is not :withdraw and not @has_passed(each)
-    not each.is_finished and (is_awaited or not has_withdrawn(each.participant))
+  unfinished = @records.filter(record => {
+    not record.is_finished and (@awaits_command(record) or not has_withdrawn(record.participant))
   })
 
-  for each in @records.filter(each => not unfinished.has(each)) {
-    is_waited_for = @is_last_of_place(each) and unfinished.any(later => later.place > each.place)
-    if not is_waited_for or @has_ended(each, ledger) {
-      stuck_records.remove(folder, each)
-    } else if not each.is_finished {
-      stuck_records.mark_finished(folder, each)
+  for record in @records.filter(record => not unfinished.has(record)) {
+    has_others_behind = unfinished.any(other => other.place > record.place)
+    keeps_place = has_others_behind and @is_last_in_place(record) and not @has_ended(record, ledger)
+    if not keeps_place {
+      stuck_records.remove(folder, record)
+    } else if not record.is_finished {
+      stuck_records.mark_finished(folder, record)
     }
   }
 }
 
+// Opening the sample finishes a withdrawal that was partly saved. But if it's a feed's or a log's
+// at the front of the queue, its record stays until that command has got beyond it.
+fn Backlog.awaits_command(self, record: Record) -> Bool {
+  front = @records.first_where(other => not other.is_finished)?.place
+  record.place == front and record.origin is not :withdraw and not @has_passed(record)
+}
+
 // Whether the command that a finished withdrawal came from has now been run to its end.
-fn Backlog.has_ended(self, withdrawal: Record, ledger: Ledger) -> Bool {
-  match withdrawal.origin {
-    :withdraw => @purpose == :withdraw(withdrawal.participant)
-    :feed(_, some(options)) => ledger.arrivals >= options.until
+fn Backlog.has_ended(self, record: Record, ledger: Ledger) -> Bool {
+  match record.origin {
+    :withdraw => @purpose == :withdraw(record.participant)
+    :feed(_, some(plan)) => ledger.arrivals >= plan.until
     :feed(_, none) => true
     :log(_, _) | :next_in_log => false  // Only `leave` knows.
   }
+}
+
+// Returns what keeps this log's place until it next opens the sample.
+pub fn Backlog.placeholder(self) -> Record? {
+  @records.first_where(record => @is_own(record, :progress))?.finished()
+}
+
+// Gives up a log's place, once it has ended.
+pub fn leave(folder: io.Folder, placeholder: Record) {
+  _lock = folder.lock()
+  stuck_records.remove(folder, placeholder)
 }

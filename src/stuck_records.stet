@@ -14,7 +14,7 @@
 import io
 import ./made_up { Plan, Positive }
 import ./slots { ParticipantId }
-import ./state
+import ./state { Ledger }
 
 // The commands that have to be run again form a queue, and one command's records share a `place`.
 pub data Record {
@@ -33,10 +33,8 @@ pub type Origin =
   | log(arrivals: Size, withdrawals: Size)
   | next_in_log  // The sample couldn't be opened, so it follows whatever is saved.
 
-pub fn Origin.is_log(self) -> Bool { self is :log(_, _) | :next_in_log }
-
 // Whether the sample has the trials that come before the withdrawal.
-pub fn Origin.is_due(self, ledger: state.Ledger) -> Bool {
+pub fn Origin.is_due(self, ledger: Ledger) -> Bool {
   match self {
     :feed(arrivals, _) | :log(arrivals, _) => ledger.arrivals >= arrivals
     :withdraw | :next_in_log => true
@@ -44,7 +42,7 @@ pub fn Origin.is_due(self, ledger: state.Ledger) -> Bool {
 }
 
 // Whether a new trial, or a new withdrawal with its `leaver`, may be one of those that came before.
-pub fn Origin.has_room(self, ledger: state.Ledger, leaver: ParticipantId?) -> Bool {
+pub fn Origin.has_room(self, ledger: Ledger, leaver: ParticipantId?) -> Bool {
   if leaver is not none and self is :log(_, withdrawals) { return ledger.withdrawals < withdrawals }
   not @is_due(ledger)
 }
