@@ -14,11 +14,12 @@ import ./state { Kind, Ledger }
 import ./stuck_records { Origin, Record }
 
 // What a sample is being opened for.
-pub type Purpose = status | export | feed(Plan) | ingest(Ingest) | withdraw(ParticipantId)
+pub type Purpose = status | export | feed(Plan) | ingest(Round) | withdraw(ParticipantId)
 
+// An ingest opens the sample once for each round of rows.
 // - `begins_with`: who withdraws in the first row to be applied, if anyone does.
-// - `placeholder`: what `Backlog.placeholder` gave after the log's earlier rows.
-pub data Ingest { begins_with: ParticipantId? = none, placeholder: Record? = none }
+// - `placeholder`: what `Backlog.placeholder` gave after the round before.
+pub data Round { begins_with: ParticipantId? = none, placeholder: Record? = none }
 
 // The kind of trials that it brings, if any.
 pub fn Purpose.kind(self) -> Kind? {
@@ -104,7 +105,7 @@ fn Backlog.is_last_in_place(self, record: Record) -> Bool {
 fn Backlog.has_passed(self, record: Record) -> Bool {
   @sent.has(record.participant) or match @purpose {
     :feed(_) => @started_after_withdrawal_of(record.participant)
-    :ingest(ingest) => ingest.placeholder == record
+    :ingest(round) => round.placeholder == record
     :status | :export | :withdraw(_) => false
   }
 }
@@ -207,7 +208,7 @@ fn Backlog.save_record(self, folder: io.Folder, event: (ParticipantId, Ledger)?)
       own = @standing(:progress).own()
       @record_for(participant, :log(ledger.arrivals, ledger.withdrawals), own)
     }
-    (:ingest(Ingest { begins_with: some(participant), .. }), none) =>
+    (:ingest(Round { begins_with: some(participant), .. }), none) =>
       @record_for(participant, :next_in_log, @standing(:progress).own())
     else => return
   }

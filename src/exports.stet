@@ -12,7 +12,7 @@ import ./store { Store }
 pub type Refusal = inside_sample | no_room_for_copy(cause: io.Error)
 
 // A sample in which no withdrawal is unfinished or stuck.
-type Source { sample: Store }
+type Exportable { sample: Store }
   claim @sample.may_export()
 
 // Prints the sample as CSV, or sends it to `out`. With a limit, it picks only that many trials.
@@ -40,10 +40,10 @@ fn save(path: Path, out: Path, limit: Capacity?) {
   claim never uses Log except [store.open]
 
   folder = store.find(path)
-  source = Source { sample: store.open(folder, :export) }
+  opened = Exportable { sample: store.open(folder, :export) }
   (_, received) = sockets.until_signal([:int, :term, :hup, :quit], forever, () => {
     // Unlike `io.save_or_print`, this refuses a pipe that has just taken the file's name.
-    io.save_with(out, add => source.add_csv(limit, add)) catch io.Error { reason: :canceled, .. } {}
+    io.save_with(out, add => opened.add_csv(limit, add)) catch io.Error { reason: :canceled, .. } {}
   })
 
   if received is some(signal) { Signals.exit_with_signal(signal) }
@@ -54,13 +54,13 @@ fn private_copy(path: Path, limit: Capacity?) -> io.File {
   claim never uses Log except [store.open]
 
   folder = store.find(path)
-  source = Source { sample: store.open(folder, :export) }
+  opened = Exportable { sample: store.open(folder, :export) }
   {
-    file = source.sample.create_unnamed_file()
+    file = opened.sample.create_unnamed_file()
     file_changes.write_from(
       file,
       0,
-      (edit writer) => source.add_csv(limit, line => writer.add(line)),
+      (edit writer) => opened.add_csv(limit, line => writer.add(line)),
     )
     file
   } catch io.Error(cause) {
@@ -69,7 +69,7 @@ fn private_copy(path: Path, limit: Capacity?) -> io.File {
   }
 }
 
-fn Source.add_csv(self, limit: Capacity?, add: fn([u8]) fails io.Error) {
+fn Exportable.add_csv(self, limit: Capacity?, add: fn([u8]) fails io.Error) {
   add("trial,participant,data\n")
   var line = ""
   match limit {

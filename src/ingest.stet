@@ -1,8 +1,8 @@
 // Applies an event log to a sample.
 //
-// No command may wait for the log's writer. So an ingest takes turns: it gathers rows in memory
-// while the sample is closed, and then opens it just to apply them. Each turn goes on from whatever
-// it finds there.
+// No command may wait for the log's writer. So an ingest works in rounds: it gathers rows in memory
+// while the sample is closed, and then opens it just to apply them. Each round goes on from
+// whatever it finds there.
 import io
 import tasks
 import ./backlog
@@ -22,7 +22,7 @@ pub data Summary { ledger: Ledger, skipped: Int }
 // The row at this line would leave out the expected trial.
 pub data Gap { line: Int, expected: Int }
 
-// `placeholder` is as in `backlog.Ingest`.
+// `placeholder` is as in `backlog.Round`.
 type Target { folder: io.Folder, batch_rows: BatchRows, placeholder: stuck_records.Record? = none }
 
 // Reads standard input if there's no `log_path`.
@@ -32,9 +32,9 @@ pub fn run(path: Path, log_path: Path?, batch_rows: BatchRows) -> Summary {
 
   // The wrong folder is refused without waiting for input. But damage is left for the first row to
   // meet, since that may be a withdrawal.
-  _ = target.take_turn([]) catch Damaged(_) {}
+  _ = target.run_round([]) catch Damaged(_) {}
 
-  summary = target.take_turns(edit log) catch e {
+  summary = target.run_rounds(edit log) catch e {
     // A bad row is as far as the log will ever get. After other failures, it has to be sent again.
     if e is event_log.BadRow(_) | Gap(_) { target.leave_place() }
     fail e
@@ -48,29 +48,30 @@ fn Target.leave_place(self) {
   if @placeholder is some(placeholder) { backlog.leave(@folder, placeholder) }
 }
 
-fn Target.take_turns(edit self, edit log: event_log.Reader) -> Summary {
+fn Target.run_rounds(edit self, edit log: event_log.Reader) -> Summary {
   var skipped = 0
   loop {
     var rows = List<Row>()
-    has_ended = gather(edit log, edit rows, rows_per_turn(@batch_rows)) catch e {
-      _ = @take_turn(rows)
+    has_ended = gather(edit log, edit rows, rows_per_round(@batch_rows)) catch e {
+      _ = @run_round(rows)
       fail e
     }
 
-    turn = @take_turn(rows)
-    skipped += turn.skipped
-    if has_ended { return Summary { ledger: turn.ledger, skipped } }
+    round = @run_round(rows)
+    skipped += round.skipped
+    if has_ended { return Summary { ledger: round.ledger, skipped } }
   }
 }
 
-// Each turn ends in a commit, so it should be able to fill a batch. A trial stages up to four rows.
-fn rows_per_turn(batch_rows: BatchRows) -> Size { (batch_rows / 4).clamp(1 << 16, 1 << 20) }
+// Each round ends in a commit, so it should be able to fill a batch. A trial stages up to four
+// rows.
+fn rows_per_round(batch_rows: BatchRows) -> Size { (batch_rows / 4).clamp(1 << 16, 1 << 20) }
 
 // Returns whether the log has ended. After a failure, `rows` has all that came before it.
 fn gather(edit log: event_log.Reader, edit rows: List<Row>, max_rows: Size) -> Bool {
   rows.push(log.next() else return true)
 
-  // The limit runs from the first row, so a trickle can't put off the turn.
+  // The limit runs from the first row, so a trickle can't put off the round.
   tasks.limit_waits(max_wait, () => {
     while rows.size < max_rows { rows.push(log.next() else return true) }
     false
@@ -80,7 +81,7 @@ fn gather(edit log: event_log.Reader, edit rows: List<Row>, max_rows: Size) -> B
 }
 
 // Applies the rows as far as any gap, and returns once they're durable.
-fn Target.take_turn(edit self, rows: [Row]) -> Summary {
+fn Target.run_round(edit self, rows: [Row]) -> Summary {
   begins_with = if rows.first()?.event is some(:withdrawal(participant)) {
     some(participant)
   } else {
@@ -111,7 +112,7 @@ fn Target.apply(
   claim never uses Stdout
   claim never uses Log except [store.open]
 
-  sample = store.open(@folder, :ingest(backlog.Ingest { begins_with, placeholder: @placeholder }))
+  sample = store.open(@folder, :ingest(backlog.Round { begins_with, placeholder: @placeholder }))
   (usable, skipped) = survey(rows, sample.ledger.arrivals)
   var next: Size = 0, stuck = copy sample.backlog
   ledger = sample.apply(@batch_rows, () => {

@@ -182,7 +182,7 @@ test "a trial that would leave one out is refused" {
 }
 
 test "the first arrival decides a folder's kind for good, even if it's refused" {
-  ingest = Purpose.ingest(backlog.Ingest {})
+  ingest = Purpose.ingest(backlog.Round {})
   (first, other, kind) = each((feed, ingest, Kind.made_up), (ingest, feed, Kind.real))
   create("s", 4, 1)
   folder = find("s")

@@ -1,5 +1,5 @@
 #!/bin/sh
-# Ingests a log of many turns from a file, and again through pipes, with kills and two at once.
+# Ingests a log of many rounds from a file, and again through pipes, with kills and two at once.
 set -eu
 
 awk 'BEGIN {
