@@ -88,25 +88,20 @@ fn Target.run_round(edit self, rows: [Row]) -> Summary {
     none
   }
 
-  var last_taken: Size = 0
-  @apply(rows, begins_with, edit last_taken) catch Damaged(damage) {
+  @apply(rows, begins_with) catch store.FailedWithdrawal(withdrawal) {
     // Saving the rows before a stuck withdrawal leaves no room for another log's. If they can't be
     // saved, it's still the withdrawal's damage that has to be reported.
-    if last_taken > 0 and rows[last_taken].event is :withdrawal(_) {
-      _ = @apply(rows[..last_taken], none, edit last_taken) catch _ {}
+    earlier = rows[..withdrawal.events_before]
+    if not earlier.is_empty() {
+      _ = @apply(earlier, begins_with: none) catch _ {}
     }
 
-    fail damage
+    fail withdrawal
   }
 }
 
-// `last_taken` is the index of the row that the store has got to, even if it then fails.
-fn Target.apply(
-  edit self,
-  rows: [Row],
-  begins_with: ParticipantId?,
-  edit last_taken: Size,
-) -> Summary {
+// Opens the sample, and gives it the rows. `begins_with` is as in `backlog.Round`.
+fn Target.apply(edit self, rows: [Row], begins_with: ParticipantId?) -> Summary {
   claim never uses Stdin
   claim never uses event_log.Reader.next
   claim never uses Stdout
@@ -114,15 +109,14 @@ fn Target.apply(
 
   sample = store.open(@folder, :ingest(backlog.Round { begins_with, placeholder: @placeholder }))
   (usable, skipped) = survey(rows, sample.ledger.arrivals)
-  var next: Size = 0, stuck = copy sample.backlog
-  ledger = sample.apply(@batch_rows, () => {
-    if next == usable { return none }
-    (last_taken, next) = (next, next + 1)
-    if rows[last_taken].event is :withdrawal(participant) { stuck.note_sent(participant) }
-    rows[last_taken].event
+  var taken: Size = 0
+  store.Outcome { ledger, placeholder } = sample.apply(@batch_rows, () => {
+    if taken == usable { return none }
+    taken += 1
+    rows[taken - 1].event
   })
 
-  @placeholder = stuck.placeholder()
+  @placeholder = placeholder
   if rows.get(usable) is some(row) { fail Gap { line: row.line, expected: ledger.arrivals + 1 } }
   Summary { ledger, skipped }
 }

@@ -73,7 +73,7 @@ fn feed(path: Path, options: FeedOptions) -> Ledger {
   folder = store.find(path)
   sample = store.open(folder, :feed(plan))
   var events = made_up.Feed.new(sample.ledger.seed, plan, sample.ledger.arrivals)
-  sample.apply(options.batch, () => events.next())
+  sample.apply(options.batch, () => events.next()).ledger
 }
 
 // Returns the ledger from before the withdrawal, and the one from after it.
@@ -85,7 +85,7 @@ fn withdraw(path: Path, participant: ParticipantId) -> (Ledger, Ledger) {
   folder = store.find(path)
   sample = store.open(folder, :withdraw(participant))
   before = copy sample.ledger
-  (before, sample.apply(store.default_batch_rows, () => event.take()))
+  (before, sample.apply(store.default_batch_rows, () => event.take()).ledger)
 }
 
 // A withdrawal that took no trial may have been meant for someone else.
@@ -177,7 +177,8 @@ fn main() -> u8 {
     message = match e {
       store.Refusal(refusal) => explain(refusal)
       backlog.Stuck(stuck) => explain_stuck(stuck)
-      pages.Damaged(damage) => "{damage.file} is damaged: {damage.problem}"
+      pages.Damaged(damage) | store.FailedWithdrawal { damage, .. } =>
+        "{damage.file} is damaged: {damage.problem}"
       event_log.BadRow(row) => explain_bad_row(row.line, row.problem.message)
       log_source.Changed(log) =>
         "{log.file}: the log changed while it was being read; send the original again"

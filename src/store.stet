@@ -15,6 +15,7 @@ import ./selection { Selection }
 import ./slots { ParticipantId, Trial, TrialNumber }
 import ./soundness { Contents, counts_agree }
 import ./state { Kind, Ledger }
+import ./stuck_records
 
 pub type Event = trial(Trial) | withdrawal(ParticipantId)
 
@@ -31,12 +32,18 @@ pub type Refusal =
   | other_kind(found: Kind)
   | out_of_order(expected: Int, found: Int)
 
+// What a command has saved. A log needs the `placeholder` for its next `backlog.Round`.
+pub data Outcome { ledger: Ledger, placeholder: stuck_records.Record? }
+
+// A withdrawal met damage. The events that were applied before it may not have been saved.
+pub data FailedWithdrawal { damage: Damaged, events_before: Size }
+
 // Other processes wait for the folder until this is dropped.
 pub type Store {
   pub readonly ledger: Ledger,
   files: Files,
   folder: read io.Folder,
-  pub readonly backlog: Backlog,
+  backlog: Backlog,
   lock: io.Lock,
 }
   // A withdrawal is final.
@@ -144,12 +151,13 @@ fn kind_for(purpose: Purpose, saved: Ledger) -> Kind {
 // change nothing, so after a kill or a failure, send them again from any earlier point.
 //
 // This uses up the store, since a failure can leave what's in memory half changed.
-pub fn Store.apply(take self, batch_rows: BatchRows, next_event: fn() -> Event?) -> Ledger {
+pub fn Store.apply(take self, batch_rows: BatchRows, next_event: fn() -> Event?) -> Outcome {
   proved require @is_idle() and @files.rows_held() == 0
 
   // What's reported is what was there already, or else what a commit has saved.
   claim if succeeds {
-    result == (old self).ledger or any Files.commit(_, saved) returned _ { saved == result }
+    result.ledger == (old self).ledger
+      or any Files.commit(_, saved) returned _ { saved == result.ledger }
   }
 
   claim if succeeds { Files.commit never failed }
@@ -176,7 +184,7 @@ pub fn Store.apply(take self, batch_rows: BatchRows, next_event: fn() -> Event?)
   claim before Store.withdraw(store, _, _) { store.files.rows_held() < batch_rows }
   claim before Files.commit(batch, _) { batch.rows_held() <= batch_rows + max_step_rows }
 
-  var store = take self
+  var store = take self, applied: Size = 0
   before = copy store.ledger
   while take_event(next_event) is some(event) {
     invariant store.is_idle() and store.ledger.kind == before.kind
@@ -187,12 +195,15 @@ pub fn Store.apply(take self, batch_rows: BatchRows, next_event: fn() -> Event?)
       :withdrawal(participant) => {
         start = copy store.ledger
         store.withdraw(participant, batch_rows) catch Damaged(damage) {
-          fail store.backlog.record(store.folder, damage, (participant, start))
+          reported = store.backlog.record(store.folder, damage, (participant, start))
+          fail FailedWithdrawal { damage: reported, events_before: applied }
         }
 
         store.backlog.note_sent(participant)
       }
     }
+
+    applied += 1
   }
 
   if store.ledger != before {
@@ -204,7 +215,7 @@ pub fn Store.apply(take self, batch_rows: BatchRows, next_event: fn() -> Event?)
     (store.files.participants.get(id).has_withdrawn) catch Damaged(_) { false }
   })
 
-  store.ledger
+  Outcome { ledger: store.ledger, placeholder: store.backlog.placeholder() }
 }
 
 // A claim can only name the calls of a function that's declared.

@@ -13,11 +13,13 @@ fn trial(number: Int, participant: Int) -> Event {
 
 fn apply(folder: Path, events: [Event], batch_rows: Int = default_batch_rows) -> Ledger {
   var at = 0
-  open(find(folder), feed).apply(batch_rows, () => {
+  outcome = open(find(folder), feed).apply(batch_rows, () => {
     event = try events.get(at)
     at += 1
     event
   })
+
+  outcome.ledger
 }
 
 fn sample(folder: Path) -> List<Trial> {
@@ -377,8 +379,13 @@ test "a feed whose withdrawal meets damage stops exports, and goes on to the sam
     event = try events.get(taken)
     taken += 1
     event
-  }) catch pages.Damaged(_) {
-    if events[taken - 1] is :withdrawal(_) { expect sample("s") fails backlog.Stuck { .. } }
+  }) catch e {
+    if events[taken - 1] is :withdrawal(_) {
+      expect e is FailedWithdrawal(withdrawal) and 30 + withdrawal.events_before == taken - 1
+      expect sample("s") fails backlog.Stuck { .. }
+    } else {
+      expect e is pages.Damaged(_)
+    }
   }
 
   // A row may have been replaced without being read, and then there's nothing to put right.
