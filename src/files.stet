@@ -147,6 +147,12 @@ pub fn create_unnamed(folder: io.Folder) -> io.File {
   file
 }
 
+// The damage to report when the slots don't fit the ledger's counts. A page from another commit can
+// cause that, since its rows still match their checksums.
+pub fn Files.miscounted_slots(self) -> Damaged {
+  @slots.damaged_file("it doesn't have the number of trials that the state file says")
+}
+
 // How full the four maps are that grow between commits. Two of them are about the same rows.
 pub spec fn Files.rows_held(self) -> Int {
   @slots.staged.size

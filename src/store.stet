@@ -2,6 +2,8 @@
 //
 // Every decision depends only on the seed and on the events before it, and a commit always holds
 // whole steps. So where the commits fall, and whether the process was killed, makes no difference.
+part store/damage
+
 import io
 import ./backlog { Backlog, Purpose }
 import ./chance
@@ -116,27 +118,10 @@ pub fn open(
   }
 
   lock = folder.lock()
-  var stuck = backlog.open(folder, purpose)
-  (ledger, opened) = {
-    saved = files.load_state(folder) else fail Refusal.no_sample
-    kind = kind_for(purpose, saved.ledger)
-    stuck.admit_or_queue(folder, saved.ledger)
-    (Ledger { ..saved.ledger, kind }, files.open(folder, saved, held))
-  } catch Damaged(damage) {
-    fail stuck.record(folder, damage)
-  }
-
-  var store = Store { ledger, files: opened, folder, backlog: stuck, lock }
-  if ledger.leaving is some(leaver) {
-    {
-      store.finish_withdrawal(default_batch_rows)
-      store.commit()
-    } catch Damaged(damage) {
-      problem = "{damage.problem}, so participant {leaver}'s withdrawal is stuck"
-      fail store.backlog.record(store.folder, Damaged { ..damage, problem })
-    }
-  }
-
+  var queue = backlog.open(folder, purpose)
+  (ledger, opened) = admit_and_load(folder, purpose, edit queue, held)
+  var store = Store { ledger, files: opened, folder, backlog: queue, lock }
+  if ledger.leaving is some(leaver) { store.resume_withdrawal(leaver) }
   store
 }
 
@@ -192,29 +177,14 @@ pub fn Store.apply(take self, batch_rows: BatchRows, next_event: fn() -> Event?)
     store.commit_if_full(batch_rows)
     match take event {
       :trial(trial) => store.offer(trial)
-      :withdrawal(participant) => {
-        start = copy store.ledger
-        store.withdraw(participant, batch_rows) catch Damaged(damage) {
-          reported = store.backlog.record(store.folder, damage, (participant, start))
-          fail FailedWithdrawal { damage: reported, events_before: applied }
-        }
-
-        store.backlog.note_sent(participant)
-      }
+      :withdrawal(participant) => store.apply_withdrawal(participant, batch_rows, applied)
     }
 
     applied += 1
   }
 
-  if store.ledger != before {
-    store.commit() catch Damaged(damage) { fail store.backlog.record(store.folder, damage) }
-  }
-
-  // A withdrawal whose own entry is still damaged stays stuck.
-  store.backlog.remove_finished(store.folder, store.ledger, id => {
-    (store.files.participants.get(id).has_withdrawn) catch Damaged(_) { false }
-  })
-
+  if store.ledger != before { store.commit_last_batch() }
+  store.remove_finished_records()
   Outcome { ledger: store.ledger, placeholder: store.backlog.placeholder() }
 }
 
@@ -262,22 +232,17 @@ pub fn Store.each_picked_trial<E>(self, limit: Capacity, visit: fn(Trial) fails 
 
   var picks = Selection.new(@ledger.counts.sampled, limit)
   @each_trial(trial => {
-    if picks.unseen == 0 { fail @miscounted() }
+    if picks.unseen == 0 { fail @files.miscounted_slots() }
     if picks.pick(draw(@ledger.seed, :selection, trial.number, picks.unseen)) {
       visit_picked(trial, visit)
     }
   })
 
-  if picks.unseen > 0 { fail @miscounted() }
+  if picks.unseen > 0 { fail @files.miscounted_slots() }
 }
 
 // Likewise for the trials that are picked.
 fn visit_picked<E>(trial: Trial, visit: fn(Trial) fails E) { visit(trial) }
-
-// A page from another commit can cause this, since its rows still match their checksums.
-fn Store.miscounted(self) -> Damaged {
-  @files.slots.damaged_file("it doesn't have the number of trials that the state file says")
-}
 
 // Makes a temporary file on the sample's disk, as `files.create_unnamed` does.
 pub fn Store.create_unnamed_file(self) -> io.File { files.create_unnamed(@folder) }
@@ -422,7 +387,7 @@ fn Store.consider(edit self, take trial: Trial) -> Size? {
 }
 
 fn Store.pop_hole(edit self) -> Size {
-  slot = @ledger.first_hole.row else fail @miscounted()
+  slot = @ledger.first_hole.row else fail @files.miscounted_slots()
   :hole(next) = @files.slots.get(slot) else fail @files.slots.damaged(slot, "should be a hole")
   @ledger.first_hole = next
   slot
@@ -518,7 +483,7 @@ fn Store.finish_withdrawal(edit self, batch_rows: BatchRows) {
 
     placement = @files.placements.get(row)
     if @files.slots.get(placement.slot) is :trial(trial) and trial.participant == participant {
-      if @ledger.counts.sampled == 0 { fail @miscounted() }
+      if @ledger.counts.sampled == 0 { fail @files.miscounted_slots() }
       @push_hole(placement.slot)
       entry.trials -= 1
     }
@@ -528,7 +493,7 @@ fn Store.finish_withdrawal(edit self, batch_rows: BatchRows) {
     @commit_if_full(batch_rows)
   }
 
-  if entry.trials > @ledger.counts.unsampled { fail @miscounted() }
+  if entry.trials > @ledger.counts.unsampled { fail @files.miscounted_slots() }
   @ledger.counts.remove_unsampled(entry.trials)
   @files.participants.set(participant, Entry { ..entry, trials: 0 })
   @ledger.leaving = none

@@ -1,0 +1,62 @@
+// The steps of `open` and `apply` at which damage leaves a withdrawal stuck, and the one that frees
+// it.
+//
+// Damage that a withdrawal meets itself is recorded for that withdrawal. Damage that's met in
+// opening the sample or saving the last batch is recorded for the withdrawal that the command began
+// with, if any. Other damage, such as what a trial meets, only fails the command.
+part of store
+
+// Reads the saved ledger and opens the files, unless the command is refused.
+fn admit_and_load(
+  folder: io.Folder,
+  purpose: Purpose,
+  edit queue: Backlog,
+  held: ProofOnly<Contents>,
+) -> (Ledger, Files) {
+  {
+    saved = files.load_state(folder) else fail Refusal.no_sample
+    kind = kind_for(purpose, saved.ledger)
+    queue.admit_or_queue(folder, saved.ledger)
+    (Ledger { ..saved.ledger, kind }, files.open(folder, saved, held))
+  } catch Damaged(damage) {
+    fail queue.record(folder, damage)
+  }
+}
+
+// Finishes and saves the withdrawal that an earlier command had partly saved.
+fn Store.resume_withdrawal(edit self, leaver: ParticipantId) {
+  {
+    @finish_withdrawal(default_batch_rows)
+    @commit()
+  } catch Damaged(damage) {
+    problem = "{damage.problem}, so participant {leaver}'s withdrawal is stuck"
+    fail @backlog.record(@folder, Damaged { ..damage, problem })
+  }
+}
+
+// Does a withdrawal, and tells the backlog how it went.
+fn Store.apply_withdrawal(
+  edit self,
+  participant: ParticipantId,
+  batch_rows: BatchRows,
+  events_before: Size,
+) {
+  start = copy @ledger
+  @withdraw(participant, batch_rows) catch Damaged(found) {
+    damage = @backlog.record(@folder, found, (participant, start))
+    fail FailedWithdrawal { damage, events_before }
+  }
+
+  @backlog.note_sent(participant)
+}
+
+fn Store.commit_last_batch(edit self) {
+  @commit() catch Damaged(damage) { fail @backlog.record(@folder, damage) }
+}
+
+fn Store.remove_finished_records(edit self) {
+  // A withdrawal whose own entry is still damaged stays stuck.
+  @backlog.remove_finished(@folder, @ledger, id => {
+    (@files.participants.get(id).has_withdrawn) catch Damaged(_) { false }
+  })
+}
