@@ -25,8 +25,20 @@ pub type Event = trial(Trial) | withdrawal(ParticipantId)
 pub type BatchRows = Int where it >= 1
 pub const default_batch_rows = 1 << 18
 
-// A batch is only measured between steps, so it can run over, but by no more than this.
-const max_step_rows = 12
+// A batch is only measured between steps, so it can run over. These limit how far, for the proofs.
+// They allow for any call on the participants to find that the participant is new.
+const rows_per_get = 2                 // a new participant's row, and the one that links to it
+const rows_per_set = rows_per_get + 1  // those, and the row that's changed
+
+// The longest step is a withdrawal's first. These are running totals of what it stages:
+// - `withdraw` gets the participant's entry and sets it as withdrawn. This has a row to spare.
+// - `finish_withdrawal` gets the entry again.
+// - It makes a hole of one slot and sets the entry, and then the batch is measured.
+const rows_once_marked = rows_per_get + rows_per_set + 1
+const rows_before_erasing = rows_once_marked + rows_per_get
+const max_step_rows = rows_before_erasing + 1 + rows_per_set
+
+expect max_step_rows == 12  // README.md promises this limit.
 
 pub type Refusal =
   | no_sample
@@ -382,7 +394,7 @@ fn Store.withdraw(edit self, participant: ParticipantId, batch_rows: BatchRows) 
 // Takes out the leaving participant's sampled trials one by one, and then all of their others.
 fn Store.finish_withdrawal(edit self, batch_rows: BatchRows) {
   proved require @is_sound()
-  proved require @files.rows_held() <= batch_rows + 6  // which leaves room for a step
+  proved require @files.rows_held() <= batch_rows + rows_once_marked
   claim if succeeds {
     @is_idle() and @files.rows_held() <= batch_rows + max_step_rows
   }
@@ -411,7 +423,7 @@ fn Store.finish_withdrawal(edit self, batch_rows: BatchRows) {
           == (old self).ledger.counts.population() - (old self).entry(participant).trials
     }
 
-    invariant @files.rows_held() <= batch_rows + 8 and not Files.commit failed _
+    invariant @files.rows_held() <= batch_rows + rows_before_erasing and not Files.commit failed _
 
     placement = @files.placements.get(row)
     if @files.slots.get(placement.slot) is :trial(trial) and trial.participant == participant {
