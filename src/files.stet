@@ -8,7 +8,10 @@ import ./soundness { Contents, is_sound }
 import ./stamps { Stamp }
 import ./state { Ledger, State }
 
-const table_names: List<Text> = ["sample.pages", "participants.pages", "placements.pages"]
+const slots_name = "sample.pages"
+const participants_name = "participants.pages"
+const placements_name = "placements.pages"
+const table_names: List<Text> = [slots_name, participants_name, placements_name]
 
 pub type Files {
   stamp: Stamp,
@@ -38,9 +41,9 @@ pub fn create(folder: io.Folder, ledger: Ledger) {
 
   for name in table_names { refuse_if_used(folder, name) }
 
-  pages.reserve<Slot>(folder.open_to_write("sample.pages"), ledger.counts.capacity)
-  pages.reserve<Node>(folder.open_to_write("participants.pages"), 0)
-  pages.reserve<Placement>(folder.open_to_write("placements.pages"), 0)
+  pages.reserve<Slot>(folder.open_to_write(slots_name), ledger.counts.capacity)
+  pages.reserve<Node>(folder.open_to_write(participants_name), 0)
+  pages.reserve<Placement>(folder.open_to_write(placements_name), 0)
   first = Stamp {}.next()
   _ = open(folder, State { commit: first.commit, marks: first.marks, ledger })
 }
@@ -108,24 +111,18 @@ pub fn open(
 
   nodes = open_table<Node>(
     folder,
-    "participants.pages",
+    participants_name,
     saved,
     saved.participants.size,
     proof_only(held.nodes),
   )
   opened = Files {
     stamp: saved.stamp(),
-    slots: open_table<Slot>(
-      folder,
-      "sample.pages",
-      saved,
-      saved.slots.size,
-      proof_only(held.slots),
-    ),
+    slots: open_table<Slot>(folder, slots_name, saved, saved.slots.size, proof_only(held.slots)),
     participants: Participants.new(nodes),
     placements: open_table<Placement>(
       folder,
-      "placements.pages",
+      placements_name,
       saved,
       saved.placements.size,
       proof_only(held.placements),
@@ -208,7 +205,10 @@ fn Files.publish(self, pending: State, folder: io.Folder) {
 
   state.save(folder, pending)
 
+  // The slots' file never grows, since `create` wrote and synced all of its pages. Dropping those
+  // that aren't in use yet would give up the space that it reserved.
   @slots.write(pending.slots, pending.stamp())
+
   @participants.nodes.drop_new_pages(pending.participants)
   @participants.nodes.write(pending.participants, pending.stamp())
   @placements.drop_new_pages(pending.placements)
