@@ -2,18 +2,14 @@
 import cli
 import io
 import system
-import ./backlog
-import ./event_log
 import ./exports
 import ./ingest
-import ./log_source
 import ./made_up
-import ./pages
+import ./messages
 import ./pairing
 import ./slots { ParticipantId }
 import ./state { Ledger }
 import ./store
-import ./stuck_records
 
 // Keeps a fair random sample of an experiment platform's trials in a folder.
 type Command =
@@ -88,15 +84,6 @@ fn withdraw(path: Path, participant: ParticipantId) -> (Ledger, Ledger) {
   (before, sample.apply(store.default_batch_rows, () => event.take()).ledger)
 }
 
-// A withdrawal that took no trial may have been meant for someone else.
-fn warn_if_none_taken(participant: ParticipantId, before: Ledger, after: Ledger) {
-  if after.withdrawals == before.withdrawals {
-    io.print_error("sample: participant {participant} has already withdrawn")
-  } else if after.counts.population() == before.counts.population() {
-    io.print_error("sample: participant {participant} has no trials; check the number")
-  }
-}
-
 fn status(path: Path) -> Ledger {
   claim never uses Stdout
   claim never uses Log except [store.open]
@@ -127,71 +114,17 @@ fn run(command: Command) {
     :withdraw(dir, participant) => {
       (before, after) = withdraw(dir.path(), participant)
       print_status(after)
-      warn_if_none_taken(participant, before, after)
+      if messages.withdrawal_warning(participant, before, after) is some(warning) {
+        io.print_error("sample: {warning}")
+      }
     }
     :export(dir, options) => exports.write(dir.path(), options.out?.path(), options.limit)
     :status(dir) => print_status(status(dir.path()))
   }
 }
 
-fn explain(refusal: store.Refusal) -> Text {
-  match refusal {
-    :no_sample => "there's no sample in that folder; make one with init"
-    :other_sample(size, seed) => "that folder has a sample already, of size {size} and seed {seed}"
-    :other_kind(:real) => "that folder has real trials"
-    :other_kind(:made_up) => "that folder has made-up trials"
-    :out_of_order(expected, found) => "trial {found} arrived before trial {expected}"
-  }
-}
-
-fn explain_command(records: [stuck_records.Record]) -> Text {
-  listed = records
-    .map(each => {
-      withdrawal = "participant {each.participant}'s withdrawal"
-      match each.origin {
-        :withdraw | :next_in_log => withdrawal
-        :feed(trials, _) | :log(trials, _) => "{withdrawal} after trial {trials}"
-      }
-    })
-    .join(" and ")
-
-  match records[0].origin {
-    :withdraw => listed
-    :feed(_, _) => "the feed with {listed}"
-    :log(_, _) | :next_in_log => "the ingest with {listed}"
-  }
-}
-
-fn explain_stuck(stuck: backlog.Stuck) -> Text {
-  commands = stuck.records.chunks_by(each => each.place).map(records => explain_command(records))
-  "a withdrawal is stuck on damage; put that right, and run again {commands.join(", then ")}"
-}
-
-fn explain_bad_row(line: Int, problem: Str) -> Text {
-  "line {line}: {problem}; any later withdrawals weren't applied"
-}
-
 fn main() -> u8 {
   command = cli.read<Command>("sample") catch e { return cli.report(e) }
-  run(command) catch e {
-    message = match e {
-      store.Refusal(refusal) => explain(refusal)
-      backlog.Stuck(stuck) => explain_stuck(stuck)
-      pages.Damaged(damage) | store.FailedWithdrawal { damage, .. } =>
-        "{damage.file} is damaged: {damage.problem}"
-      event_log.BadRow(row) => explain_bad_row(row.line, row.problem.message)
-      log_source.Changed(log) =>
-        "{log.file}: the log changed while it was being read; send the original again"
-      ingest.Gap(gap) =>
-        explain_bad_row(gap.line, "expected trial {gap.expected}, so this row would leave a gap")
-      exports.Refusal(:inside_sample) => "--out can't be inside the sample's folder"
-      exports.Refusal(:no_room_for_copy(cause)) =>
-        "there's no room for the export's temporary copy: {cause.unquoted()}"
-      io.Error(error) => error.unquoted()
-    }
-
-    return io.report(1, "sample: {system.unquoted_line(message)}")
-  }
-
-  0
+  message = messages.explain_failure(() => run(command)) else return 0
+  io.report(1, "sample: {system.unquoted_line(message)}")
 }
