@@ -196,8 +196,7 @@ pub fn Store.apply(take self, batch_rows: BatchRows, next_event: fn() -> Event?)
   }
 
   if store.ledger != before { store.commit_last_batch() }
-  store.remove_finished_records()
-  Outcome { ledger: store.ledger, placeholder: store.backlog.placeholder() }
+  store.close()
 }
 
 // A claim can only name the calls of a function that's declared.

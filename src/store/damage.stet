@@ -25,6 +25,8 @@ fn admit_and_load(
 
 // Finishes and saves the withdrawal that an earlier command had partly saved.
 fn Store.resume_withdrawal(edit self, leaver: ParticipantId) {
+  proved require @is_sound() and @files.rows_held() == 0
+
   {
     @finish_withdrawal(default_batch_rows)
     @commit()
@@ -41,6 +43,8 @@ fn Store.apply_withdrawal(
   batch_rows: BatchRows,
   events_before: Size,
 ) {
+  proved require @is_idle() and @files.rows_held() < batch_rows
+
   start = copy @ledger
   @withdraw(participant, batch_rows) catch Damaged(found) {
     damage = @backlog.record(@folder, found, (participant, start))
@@ -51,12 +55,19 @@ fn Store.apply_withdrawal(
 }
 
 fn Store.commit_last_batch(edit self) {
+  proved require @is_idle()
+
   @commit() catch Damaged(damage) { fail @backlog.record(@folder, damage) }
 }
 
-fn Store.remove_finished_records(edit self) {
+// Ends a command whose work is all saved, and lets go of the records that it has finished.
+fn Store.close(take self) -> Outcome {
+  var store = take self
+
   // A withdrawal whose own entry is still damaged stays stuck.
-  @backlog.remove_finished(@folder, @ledger, id => {
-    (@files.participants.get(id).has_withdrawn) catch Damaged(_) { false }
+  store.backlog.remove_finished(store.folder, store.ledger, id => {
+    (store.files.participants.get(id).has_withdrawn) catch Damaged(_) { false }
   })
+
+  Outcome { ledger: store.ledger, placeholder: store.backlog.placeholder() }
 }
