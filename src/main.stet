@@ -1,15 +1,21 @@
 // The command that drives the engine.
+part messages
+
 import cli
 import io
 import system
+import ./backlog
+import ./event_log
 import ./exports
 import ./ingest
+import ./log_source
 import ./made_up
-import ./messages
+import ./pages
 import ./pairing
 import ./slots { ParticipantId }
 import ./state { Ledger }
 import ./store
+import ./stuck_records
 
 // Keeps a fair random sample of an experiment platform's trials in a folder.
 type Command =
@@ -114,7 +120,7 @@ fn run(command: Command) {
     :withdraw(dir, participant) => {
       (before, after) = withdraw(dir.path(), participant)
       print_status(after)
-      if messages.withdrawal_warning(participant, before, after) is some(warning) {
+      if withdrawal_warning(participant, before, after) is some(warning) {
         io.print_error("sample: {warning}")
       }
     }
@@ -125,6 +131,6 @@ fn run(command: Command) {
 
 fn main() -> u8 {
   command = cli.read<Command>("sample") catch e { return cli.report(e) }
-  message = messages.explain_failure(() => run(command)) else return 0
+  message = run_or_explain(command) else return 0
   io.report(1, "sample: {system.unquoted_line(message)}")
 }

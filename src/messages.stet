@@ -1,21 +1,9 @@
 // The words for each way that a command can fail, and for its warnings.
-import io
-import ./backlog
-import ./event_log
-import ./exports
-import ./ingest
-import ./log_source
-import ./pages
-import ./slots { ParticipantId }
-import ./state { Ledger }
-import ./store
-import ./stuck_records
+part of main
 
 // Runs a command, and returns what to tell the user if it fails.
-pub fn explain_failure(
-  command: fn() fails store.Refusal | store.FailedWithdrawal | pages.Damaged | backlog.Stuck | event_log.BadRow | ingest.Gap | log_source.Changed | exports.Refusal | io.Error,
-) -> Text? {
-  command() catch e {
+fn run_or_explain(command: Command) -> Text? {
+  run(command) catch e {
     return match e {
       store.Refusal(:no_sample) => "there's no sample in that folder; make one with init"
       store.Refusal(:other_sample(size, seed)) =>
@@ -71,7 +59,7 @@ fn explain_command(records: [stuck_records.Record]) -> Text {
 }
 
 // A withdrawal that took no trial may have been meant for someone else.
-pub fn withdrawal_warning(participant: ParticipantId, before: Ledger, after: Ledger) -> Text? {
+fn withdrawal_warning(participant: ParticipantId, before: Ledger, after: Ledger) -> Text? {
   if after.withdrawals == before.withdrawals {
     "participant {participant} has already withdrawn"
   } else if after.counts.population() == before.counts.population() {
