@@ -4,23 +4,16 @@ import tasks
 import server/scenarios {
   CommandResult, HostProcess, check_concurrent, power_loss, run_command, start_command, write_file,
 }
-import ./helpers { failure, invert_byte, names_in, output_of, report_of }
-import ./main as tool
+import ./helpers {
+  before_advice, four_trials, invert_byte, log_header, names_in, output_of, report_of, send, stuck,
+  with_tool,
+}
 
 with scenarios
 
-fn with_tool(scene: fn()) { scenarios.run(tool.main, autostart: false, scene) }
-
-const header = "event,trial,participant,data\n"
-const stuck = "a withdrawal is stuck on damage; put that right, and run again"
-
-fn send(folder: Str, rows: Str, options: Str = "") -> CommandResult {
-  run_command("ingest {folder} - {options}", input: header + rows)
-}
-
 fn start_live_log() -> HostProcess {
   live = start_command("ingest d -")
-  type_and_pause(live, header)
+  type_and_pause(live, log_header)
   live
 }
 
@@ -31,7 +24,7 @@ fn type_and_pause(live: HostProcess, rows: Str) {
 
 fn make_four_trials(folder: Str) {
   _ = output_of("init {folder} --size 4 --seed 1")
-  expect send(folder, "trial,1,1,a\ntrial,2,2,b\ntrial,3,3,c\ntrial,4,4,d\n").exit_code == 0
+  expect send(folder, four_trials).exit_code == 0
 }
 
 test "a withdraw that gets stuck while a log is being resent doesn't stop that log" {
@@ -47,7 +40,7 @@ test "a withdraw that gets stuck while a log is being resent doesn't stop that l
     live.close_input()
     expect live.wait_for_exit(1s) == 0
 
-    expect run_command("export d") == failure("{stuck} participant 3's withdrawal")
+    expect run_command("export d") == stuck("participant 3's withdrawal")
     _ = output_of("withdraw d 3")
     expect output_of("export d") == "trial,participant,data\n4,4,d\n"
   })
@@ -55,7 +48,8 @@ test "a withdraw that gets stuck while a log is being resent doesn't stop that l
 
 // Returns the commands that `export` asks for, in its order.
 fn advice() -> List<Text> {
-  listed = run_command("export d").stderr.trim().strip_prefix("sample: {stuck} ") else return []
+  message = run_command("export d").stderr
+  listed = message.trim().strip_prefix("sample: {before_advice} ") else return []
   listed.split_text(", then ").map(command => copy command)
 }
 
@@ -156,7 +150,7 @@ test "an ingest that starts while one stuck withdraw is run again doesn't get ah
       "withdraw d 1",
       "ingest d -",
       reads: ["status d"],
-      second_input: "{header}trial,5,2,e\n",
+      second_input: "{log_header}trial,5,2,e\n",
     )
   })
 }
@@ -176,8 +170,8 @@ test "a resent log that gets stuck again stays ahead of a withdraw that was behi
       expect send("d", two_leave + four_arrive).exit_code == 1
       invert_byte("d/sample.pages", 4230)
 
-      refusal = failure(
-        "{stuck} the ingest with participant 2's withdrawal after trial 4, "
+      refusal = stuck(
+        "the ingest with participant 2's withdrawal after trial 4, "
           + "then participant 3's withdrawal"
       )
       for command in ["export d", "withdraw d 3"] { expect run_command(command) == refusal }
@@ -267,7 +261,7 @@ test "a feed without the stuck withdrawal doesn't get past it" {
       invert_byte("d/sample.pages", 7300)
       expect run_command("feed d {options} --withdraw-every 60").exit_code == 1
       expect run_command("feed d {options} --batch {batch}")
-        == failure("{stuck} the feed with participant 2's withdrawal after trial 59")
+        == stuck("the feed with participant 2's withdrawal after trial 59")
       expect output_of("status d").contains(if batch == 1 { "arrivals 59" } else { "arrivals 50" })
       invert_byte("d/sample.pages", 7300)
     }

@@ -1,8 +1,7 @@
 import system { FakeDisk }
+import ./helpers { log_header }
 
 with Fs, Disk, FileInfo, FileControl = FakeDisk.new()
-
-const top = "event,trial,participant,data\n"
 
 // Returns a log's rows, and the bad one that stopped it.
 fn read_log(contents: [u8]) -> (List<Row>, BadRow?) {
@@ -25,7 +24,7 @@ test "events read back as they were written, each with the line where it begins"
   written: List<(Event, Bool, Bool)>,
   has_mark: Bool,
 ) {
-  var log = if has_mark { "\u{feff}{top}" } else { "{top}" }, expected = List<Row>()
+  var log = if has_mark { "\u{feff}{log_header}" } else { "{log_header}" }, expected = List<Row>()
   for (event, is_crlf, follows_blank) in written {
     ending = if is_crlf { "\r\n" } else { "\n" }
     if follows_blank { log.add(ending) }
@@ -45,7 +44,7 @@ test "events read back as they were written, each with the line where it begins"
 test "data is kept as it is, and measured once it's unquoted" {
   data =
     each("", " a ", "a\r\n\r\n\nb\r", "\u{feff}a", "\u{0}", "\nwithdrawal,,1,\n", `"`.repeat(106))
-  expect read_log("{top}trial,1,0,\"{data.replace(`"`, `""`)}\"\n")
+  expect read_log("{log_header}trial,1,0,\"{data.replace(`"`, `""`)}\"\n")
     == ([trial_row(2, 1, 0, data)], none)
 }
 
@@ -55,7 +54,13 @@ test "any cell may be quoted, and blank lines may come before the header" {
 }
 
 test "a log without its header gives no rows" {
-  log = each("", "withdrawal,,1,\n", "event,trial,participant\n", " {top}", "\u{feff}\u{feff}{top}")
+  log = each(
+    "",
+    "withdrawal,,1,\n",
+    "event,trial,participant\n",
+    " {log_header}",
+    "\u{feff}\u{feff}{log_header}",
+  )
   expect read_log(log) == ([], BadRow { line: 1, problem: :no_header })
 }
 
@@ -90,12 +95,12 @@ const bad_rows: List<(Text, Problem)> = [
 
 test "a bad row ends the log, and is blamed on the line where it begins" {
   (row, problem) = each(bad_rows)
-  expect read_log("{top}trial,1,1,\"a\nb\"\n\n{row}\nwithdrawal,,1,\n")
+  expect read_log("{log_header}trial,1,1,\"a\nb\"\n\n{row}\nwithdrawal,,1,\n")
     == ([trial_row(2, 1, 1, "a\nb")], BadRow { line: 5, problem })
 }
 
 test "a row has to be UTF-8" {
-  log = concat([top, "trial,1,1,\"a\n", [u8(0xc3)], "\"\n"])
+  log = concat([log_header, "trial,1,1,\"a\n", [u8(0xc3)], "\"\n"])
   expect read_log(log) == ([], BadRow { line: 2, problem: :not_utf8 })
 }
 
@@ -103,7 +108,7 @@ test "wherever a last row is cut short, it's bad" {
   row = each("withdrawal,,42,\r\n", "trial,1,42,\"é\n\"\"\"\r\n")
   for size in 1..row.size {
     problem: Problem = if row[size - 1] == '\n' { :unclosed_quote } else { :unfinished }
-    expect read_log(concat([top, row.bytes[..size]])) == ([], BadRow { line: 2, problem })
+    expect read_log(concat([log_header, row.bytes[..size]])) == ([], BadRow { line: 2, problem })
   }
 }
 
@@ -112,12 +117,13 @@ test "a row may have 1,000 bytes before its line ending, and no more" {
   (cell, data) = each(("abcdef", "abcdef"), ("\"a\r\nb\"", "a\r\nb"))
   rest = "{"0".repeat(984)}1,1,{cell}"
   expect "trial,{rest}".size == 1000
-  expect read_log("{top}trial,{rest}{ending}") == ([trial_row(2, 1, 1, data)], none)
-  expect read_log("{top}trial,0{rest}{ending}") == ([], BadRow { line: 2, problem: :too_long })
+  expect read_log("{log_header}trial,{rest}{ending}") == ([trial_row(2, 1, 1, data)], none)
+  expect read_log("{log_header}trial,0{rest}{ending}")
+    == ([], BadRow { line: 2, problem: :too_long })
 }
 
 test "whatever follows a good row, that row is read" (noise: List<u8>) {
-  (rows, bad) = read_log(concat([top, "trial,1,1,a\n", noise]))
+  (rows, bad) = read_log(concat([log_header, "trial,1,1,a\n", noise]))
   expect rows.first() == trial_row(2, 1, 1, "a")
   if bad is some(row) { expect row.line >= 3 }
 }

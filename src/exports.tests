@@ -2,14 +2,12 @@
 import server/scenarios {
   CommandResult, check_all_or_nothing, read_file, read_file_bytes, run_command, write_file,
 }
-import ./helpers { failure, invert_byte, names_in, output_of, report_of }
-import ./main as tool
+import ./helpers {
+  bytes_of, export_header, failure, four_trials, invert_byte, names_in, output_of, report_of, send,
+  with_tool,
+}
 
 with scenarios
-
-fn with_tool(scene: fn()) { scenarios.run(tool.main, autostart: false, scene) }
-
-const header = "trial,participant,data\n"
 
 test "a limit that the sample doesn't exceed gives the whole export" {
   log = """
@@ -23,7 +21,7 @@ test "a limit that the sample doesn't exceed gives the whole export" {
     withdrawal,,8,
 
     """
-  whole = header + """
+  whole = export_header + """
     2,4,"first line
     second line"
     4,6,"said ""left"", then right"
@@ -32,7 +30,7 @@ test "a limit that the sample doesn't exceed gives the whole export" {
     """
   with_tool(() => {
     expect output_of("init q --size 5 --seed 2") == ""
-    expect output_of("export q --limit 3") == header
+    expect output_of("export q --limit 3") == export_header
     expect run_command("ingest q -", input: log) == CommandResult {
       stdout: "size 5\nseed 2\narrivals 5\nrefused 0\n"
         + "withdrawals 1\npopulation 3\nsampled 3\nunpaired 2\nskipped 0\n",
@@ -75,12 +73,12 @@ test "a limited export is that many of the whole export's rows, in order" (
   events = rows.map(row => "trial,{row}").join("") + "withdrawal,,{leaver},\n"
   with_tool(() => {
     _ = output_of("init s --size {size} --seed {seed}")
-    expect run_command("ingest s -", input: "event,{header}{events}").exit_code == 0
+    expect send("s", events).exit_code == 0
     (whole, few) = (output_of("export s"), output_of("export s --limit {limit}"))
 
     sampled = rows_in(whole, rows)
     picked = sampled.filter(row => few.contains("\n{row}"))
-    expect picked.size == min(limit, sampled.size) and few == header + picked.join("")
+    expect picked.size == min(limit, sampled.size) and few == export_header + picked.join("")
     expect output_of("export s --limit {limit} --out x.csv") == "" and read_file("x.csv") == few
   })
 }
@@ -157,12 +155,12 @@ test "a limited export fails if the slots have more or fewer trials than were co
     for (folder, person) in [(emptied, 1), (full, 2)] {
       _ = output_of("init {folder} --size 3")
       rows = List.filled_by(3, at => "trial,{at + 1},{person},a\n").join("")
-      expect run_command("ingest {folder} -", input: "event,{header}{rows}").exit_code == 0
+      expect send(folder, rows).exit_code == 0
     }
 
     _ = output_of("withdraw {emptied} 1")
-    own = read_file_bytes("s/sample.pages") else panic("init made it")
-    other = read_file_bytes("other/sample.pages") else panic("init made it")
+    own = bytes_of("s/sample.pages")
+    other = bytes_of("other/sample.pages")
     write_file("s/sample.pages", own[..4096] + other[4096..])  // It keeps its stamp.
     expect_damaged("it doesn't have the number of trials that the state file says")
   })
@@ -176,21 +174,15 @@ const every_kind: List<Text> = [
   "--limit 1 --out x.csv",
 ]
 
-fn send(rows: Str) {
-  expect run_command("ingest s -", input: "event,{header}{rows}").exit_code == 0
-}
-
-fn bytes_of(name: Str) -> List<u8> { read_file_bytes("s/{name}") else panic("init made it") }
-
 test "a page of slots from before a withdrawal can't bring its trial back" {
   later = each("", "trial,5,5,e\n")
   with_tool(() => {
     _ = output_of("init s --size 4 --seed 1")
-    send("trial,1,1,a\ntrial,2,2,b\ntrial,3,3,c\ntrial,4,4,d\n")
-    backup = bytes_of("sample.pages")
+    expect send("s", four_trials).exit_code == 0
+    backup = bytes_of("s/sample.pages")
     _ = output_of("withdraw s 1")
-    send(later)
-    (right, whole) = (bytes_of("sample.pages"), output_of("export s"))
+    expect send("s", later).exit_code == 0
+    (right, whole) = (bytes_of("s/sample.pages"), output_of("export s"))
 
     write_file("s/sample.pages", right[..4096] + backup[4096..8192])
     write_file("x.csv", "old")
@@ -225,7 +217,7 @@ fn rows_of(steps: [Step], edit arrivals: Int) -> Text {
 
 // Puts back from a backup those of a file's first rows that are marked, and leaves its stamp.
 fn restore_rows(name: Str, backup: [u8], row_bytes: Size, is_old: [Bool]) {
-  var contents = bytes_of(name)
+  var contents = bytes_of("s/{name}")
   for row in 0..is_old.size {
     at = 4096 + row * row_bytes
     if is_old[row] {
@@ -253,16 +245,16 @@ test "whichever rows come from a backup, an export fails if any trial in the slo
   with_tool(() => {
     _ = output_of("init s --size 4 --seed {seed}")
     var arrivals = 0
-    send(rows_of(first, edit arrivals))
-    (slots, participants) = (bytes_of("sample.pages"), bytes_of("participants.pages"))
-    send(rows_of(second, edit arrivals))
+    expect send("s", rows_of(first, edit arrivals)).exit_code == 0
+    (slots, participants) = (bytes_of("s/sample.pages"), bytes_of("s/participants.pages"))
+    expect send("s", rows_of(second, edit arrivals)).exit_code == 0
 
     restore_rows("sample.pages", slots, 128, old_slots)
     if old_participants is some(is_old) {
       restore_rows("participants.pages", participants, 64, is_old)
     }
 
-    if withdrawn.any(person => bytes_of("sample.pages").contains("by {person}.")) {
+    if withdrawn.any(person => bytes_of("s/sample.pages").contains("by {person}.")) {
       for options in every_kind {
         result = run_command("export s {options}")
         expect result.exit_code == 1 and result.stdout == "" and result.stderr.contains("damaged")
@@ -279,13 +271,13 @@ test "an export needs the rows of those who withdrew, but not everyone else's" {
   row = each(0..3)
   with_tool(() => {
     _ = output_of("init s --size 3")
-    send("trial,1,1,a\ntrial,2,2,b\ntrial,3,3,c\nwithdrawal,,2,\n")
+    expect send("s", "trial,1,1,a\ntrial,2,2,b\ntrial,3,3,c\nwithdrawal,,2,\n").exit_code == 0
     invert_byte("s/participants.pages", 4096 + 64 * row)
     expect run_command("export s")
       == if row == 1 {
         failure("s/participants.pages is damaged: row 1 doesn't match its checksum")
       } else {
-        CommandResult { stdout: "{header}1,1,a\n3,3,c\n" }
+        CommandResult { stdout: "{export_header}1,1,a\n3,3,c\n" }
       }
   })
 }
@@ -295,10 +287,10 @@ test "a withdrawal that meets slots from a backup is stuck, and can be finished 
   (later, leaver) = each(("withdrawal,,1,\ntrial,2,2,b\n", 2), ("trial,2,2,b\nwithdrawal,,2,\n", 1))
   with_tool(() => {
     _ = output_of("init s --size 1 --seed 2")
-    send("trial,1,1,a\n")
-    backup = bytes_of("sample.pages")
-    send(later)
-    right = bytes_of("sample.pages")
+    expect send("s", "trial,1,1,a\n").exit_code == 0
+    backup = bytes_of("s/sample.pages")
+    expect send("s", later).exit_code == 0
+    right = bytes_of("s/sample.pages")
     expect not right.contains(backup[4096..4096 + 128])
 
     write_file("s/sample.pages", right[..4096] + backup[4096..])
@@ -308,7 +300,7 @@ test "a withdrawal that meets slots from a backup is stuck, and can be finished 
     expect run_command("export s").exit_code == 1
 
     _ = output_of("withdraw s {leaver}")
-    expect output_of("export s") == header
+    expect output_of("export s") == export_header
   })
 }
 
@@ -321,16 +313,14 @@ test "whichever slots come from a backup, later events succeed or report damage"
   with_tool(() => {
     _ = output_of("init s --size 4 --seed {seed}")
     var arrivals = 0
-    send(
-      rows_of(List.filled_by(5, person => Step.trial(person)) + [Step.withdrawal(0)], edit arrivals)
-    )
-    backup = bytes_of("sample.pages")
-    send(rows_of(later, edit arrivals))
+    first = List.filled_by(5, person => Step.trial(person)) + [Step.withdrawal(0)]
+    expect send("s", rows_of(first, edit arrivals)).exit_code == 0
+    backup = bytes_of("s/sample.pages")
+    expect send("s", rows_of(later, edit arrivals)).exit_code == 0
     restore_rows("sample.pages", backup, 128, old_slots)
 
     everyone = List.filled_by(10, person => Step.withdrawal(person))
-    result =
-      run_command("ingest s -", input: "event,{header}{rows_of(last + everyone, edit arrivals)}")
+    result = send("s", rows_of(last + everyone, edit arrivals))
     expect result.exit_code == 0 or (result.exit_code == 1 and result.stderr.contains("damaged"))
   })
 }

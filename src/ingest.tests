@@ -4,19 +4,13 @@ import server/scenarios {
   CommandResult, check_all_or_nothing, check_concurrent, count_files_containing, main_host,
   power_loss, run_command, start_command, write_file,
 }
-import ./helpers { expect_no_export, failure, invert_byte, names_in, output_of, report_of }
+import ./helpers {
+  expect_no_export, failure, four_trials, invert_byte, log_header, names_in, output_of, report_of,
+  send, stuck, with_tool, write_old_sample,
+}
 import ./made_up
-import ./main as tool
 
 with scenarios
-
-fn with_tool(scene: fn()) { scenarios.run(tool.main, autostart: false, scene) }
-
-const header = "event,trial,participant,data\n"
-
-fn send(folder: Str, rows: Str, options: Str = "") -> CommandResult {
-  run_command("ingest {folder} - {options}", input: header + rows)
-}
 
 fn bad_row(line: Int, problem: Str) -> CommandResult {
   failure("line {line}: {problem}; any later withdrawals weren't applied")
@@ -28,7 +22,7 @@ test "overlapping logs, a gap and a half-written row" {
     _ = output_of("init r --size 6 --seed 1")
     write_file(
       "day1.csv",
-      header + """
+      log_header + """
         trial,1,42,"task=stroop, response_ms=512"
         trial,2,7,"said ""left"", then right"
         trial,3,42,task=flanker
@@ -46,7 +40,7 @@ test "overlapping logs, a gap and a half-written row" {
       == "size 6\nseed 1\narrivals 8\nrefused 1\n"
         + "withdrawals 1\npopulation 5\nsampled 4\nunpaired 2\nskipped 0\n"
 
-    day2 = "\u{feff}{header}" + """
+    day2 = "\u{feff}{log_header}" + """
       trial,6,7,
       withdrawal,,9,
       trial,7,9,task=stroop
@@ -174,7 +168,7 @@ test "a log of a feed's events gives that feed's sample, however it's split and 
 test "whatever fails, sending a log again gives the sample of one that wasn't interrupted" {
   with_tool(() => {
     make_empty_and_fed(1, 40)
-    write_file("log.csv", header + rows_of_feed(1, 40).join(""))
+    write_file("log.csv", log_header + rows_of_feed(1, 40).join(""))
     _ = simulate(() => run_command("ingest s log.csv --batch 30"))
     _ = output_of("ingest s log.csv")
     power_loss()
@@ -185,7 +179,7 @@ test "whatever fails, sending a log again gives the sample of one that wasn't in
 test "whatever fails, a folder's kind is saved with its first trial" {
   with_tool(() => {
     _ = output_of("init s --size 3")
-    log = "{header}trial,1,1,a\n"
+    log = "{log_header}trial,1,1,a\n"
     check_all_or_nothing("ingest s -", input: log, reads: ["feed s --until 0", "export s"])
   })
 }
@@ -198,8 +192,8 @@ test "an ingest and another command at once act as if one ran after the other" {
       "ingest s -",
       other,
       reads: ["status s", "export s"],
-      first_input: "{header}trial,1,1,a\ntrial,2,2,b\n",
-      second_input: "{header}trial,1,1,a\n",
+      first_input: "{log_header}trial,1,1,a\ntrial,2,2,b\n",
+      second_input: "{log_header}trial,1,1,a\n",
     )
   })
 }
@@ -230,11 +224,9 @@ test "a missing sample, file or header applies nothing" {
   })
 }
 
-const old_sample = embed "old_sample/"
-
 test "a folder from the first version has made-up trials" {
   with_tool(() => {
-    for (name, contents) in old_sample { write_file("s/{name}", contents) }
+    write_old_sample("s")
     before = report_of("s")
     expect send("s", "withdrawal,,7,\n") == failure("that folder has made-up trials")
     expect report_of("s") == before
@@ -244,7 +236,7 @@ test "a folder from the first version has made-up trials" {
 fn has_count(line: Str) -> Bool { output_of("status s").lines().has(line) }
 
 test "a live log's rows are saved within a second, wherever it stalls" {
-  log = "\u{feff}{header}trial,1,1,a\r\ntrial,2,2,\"é\r\n\"\"\"\r\n"
+  log = "\u{feff}{log_header}trial,1,1,a\r\ntrial,2,2,\"é\r\n\"\"\"\r\n"
   stall = each(0..log.size)
   with_tool(() => {
     _ = output_of("init s --size 3")
@@ -265,7 +257,7 @@ test "a trickle doesn't put off saving a row" {
   with_tool(() => {
     _ = output_of("init s --size 3")
     live = start_command("ingest s -")
-    live.type_text("{header}trial,1,1,a\n")
+    live.type_text("{log_header}trial,1,1,a\n")
     for _ in 0..20 {
       _ = tasks.sleep(50ms)
       live.type_text(drop)
@@ -280,7 +272,7 @@ test "a live ingest goes on from what other commands did, in the folder that it 
   with_tool(() => {
     _ = output_of("init s --size 9")
     live = start_command("ingest s -")
-    live.type_text("{header}trial,1,1,secret\ntrial,1,1,secret\ntrial,2,")
+    live.type_text("{log_header}trial,1,1,secret\ntrial,1,1,secret\ntrial,2,")
     _ = tasks.sleep(1s)
     _ = output_of("withdraw s 1")
     expect send("s", "trial,2,2,b\ntrial,3,3,c\n").exit_code == 0
@@ -302,7 +294,7 @@ test "an ingest is refused if a feed takes the folder while it waits, or before 
     early = start_command("ingest s -")
     _ = tasks.sleep(1s)
     fed = output_of("feed s --until 1")
-    early.type_text("{header}withdrawal,,1,\ntrial,2,2,b\n")
+    early.type_text("{log_header}withdrawal,,1,\ntrial,2,2,b\n")
     for live in [early, start_command("ingest s -")] {
       expect live.wait_for_exit(1s) == 1
       expect live.stderr() == "sample: that folder has made-up trials\n"
@@ -317,14 +309,11 @@ test "a bad row stops a live log without waiting for more of it" {
   with_tool(() => {
     _ = output_of("init s --size 3")
     live = start_command("ingest s -")
-    live.type_text("{header}trial,1,1,a\n{bad}")
+    live.type_text("{log_header}trial,1,1,a\n{bad}")
     expect live.wait_for_exit(1s) == 1 and live.stderr().contains("line 3:")
     expect has_count("arrivals 1")
   })
 }
-
-const stuck = "a withdrawal is stuck on damage; put that right, and run again"
-const first_day = "trial,1,1,a\ntrial,2,2,b\ntrial,3,3,c\ntrial,4,4,d\n"
 
 // Participant 3 withdraws at the same trial as participant 1, and just before.
 const second_day = "trial,4,4,d\ntrial,5,5,e\nwithdrawal,,3,\nwithdrawal,,1,\ntrial,6,2,f\n"
@@ -333,7 +322,7 @@ const second_day = "trial,4,4,d\ntrial,5,5,e\nwithdrawal,,3,\nwithdrawal,,1,\ntr
 fn make_calm_and_d() {
   for folder in ["calm", "d"] {
     _ = output_of("init {folder} --size 9")
-    expect send(folder, first_day).exit_code == 0
+    expect send(folder, four_trials).exit_code == 0
   }
 }
 
@@ -342,7 +331,7 @@ fn toggle_damage() { invert_byte("d/placements.pages", 4096) }
 
 test "a log's withdrawal that meets damage is stuck, and no other log gets ahead of it" {
   batch = each(1, 1000)
-  other = each("trial,6,2,f\n", "withdrawal,,2,\n", "{first_day}withdrawal,,3,\nwithdrawal,,4,\n")
+  other = each("trial,6,2,f\n", "withdrawal,,2,\n", "{four_trials}withdrawal,,3,\nwithdrawal,,4,\n")
   with_tool(() => {
     make_calm_and_d()
     toggle_damage()
@@ -352,8 +341,7 @@ test "a log's withdrawal that meets damage is stuck, and no other log gets ahead
     }
 
     toggle_damage()
-    expect send("d", other)
-      == failure("{stuck} the ingest with participant 1's withdrawal after trial 5")
+    expect send("d", other) == stuck("the ingest with participant 1's withdrawal after trial 5")
     expect run_command("feed d --until 9") == failure("that folder has real trials")
     expect_no_export(1)
     for folder in ["calm", "d"] { expect send(folder, second_day).exit_code == 0 }
@@ -384,12 +372,11 @@ test "a live log's withdrawal is stuck if the sample is too damaged to open" {
     live = start_command("ingest d -")
     _ = tasks.sleep(1s)
     if not is_before_start { invert_byte("d/{name}", 0) }
-    live.type_text(header + rows)
+    live.type_text(log_header + rows)
     expect live.wait_for_exit(1s) == 1
 
     invert_byte("d/{name}", 0)
-    expect send("d", "trial,5,5,e\n")
-      == failure("{stuck} the ingest with participant 1's withdrawal")
+    expect send("d", "trial,5,5,e\n") == stuck("the ingest with participant 1's withdrawal")
     expect_no_export(1)
     expect send("d", rows) == send("calm", rows)
     expect report_of("d") == report_of("calm")
@@ -404,7 +391,7 @@ test "a withdraw that's stuck behind a log comes after all of it, however the lo
     toggle_damage()
 
     live = start_command("ingest d -")
-    for line in (header + second_day).lines() {
+    for line in (log_header + second_day).lines() {
       live.type_text("{line}\n")
       _ = tasks.sleep(1s)
     }
@@ -412,7 +399,7 @@ test "a withdraw that's stuck behind a log comes after all of it, however the lo
     live.close_input()
     expect live.wait_for_exit(1s) == 0 and send("calm", second_day).exit_code == 0
     expect_no_export(2)
-    expect send("d", "trial,7,7,g\n") == failure("{stuck} participant 2's withdrawal")
+    expect send("d", "trial,7,7,g\n") == stuck("participant 2's withdrawal")
     expect output_of("withdraw d 2") == output_of("withdraw calm 2")
     expect report_of("d") == report_of("calm")
   })
@@ -425,7 +412,7 @@ test "a withdraw that gets stuck stops a live ingest" {
     _ = tasks.sleep(1s)
     toggle_damage()
     expect run_command("withdraw d 1").exit_code == 1
-    live.type_text("{header}trial,5,5,e\n")
+    live.type_text("{log_header}trial,5,5,e\n")
     expect live.wait_for_exit(1s) == 1
     expect output_of("status d") == output_of("status calm")
   })
@@ -451,7 +438,7 @@ fn day_log(first_trial: Int, first_participant: Int) -> Text {
     "trial,{first_trial + at},{participant},{"by {participant} ".repeat(12)}\n"
   })
 
-  header + rows.join("")
+  log_header + rows.join("")
 }
 
 // Ingests today.csv into s, and calls `change` at one of the file operations after it's opened.

@@ -7,15 +7,16 @@ import server/scenarios {
   power_loss, read_file, read_file_bytes, remove_file, run_command, set_disk_fault, start_command,
   write_file,
 }
-import ./helpers { expect_no_export, failure, invert_byte, names_in, output_of, report_of }
+import ./helpers {
+  bytes_of, expect_no_export, failure, invert_byte, names_in, output_of, report_of, stuck,
+  with_tool, write_old_sample,
+}
 import ./slots
 
 with scenarios
 
-fn with_tool(scene: fn()) { scenarios.run(main, autostart: false, scene) }
-
 // This also pins the random numbers, on which a sample that's already on disk depends.
-test "the README's example" {
+test "two feeds and a withdrawal" {
   with_tool(() => {
     expect output_of("init trials --size 5 --seed 7") == ""
     _ = output_of("feed trials --until 100 --active 3")
@@ -53,12 +54,9 @@ test "the README's example" {
   })
 }
 
-// The first version made this folder, by the commands of the README's example. Don't make it again.
-const old_sample = embed "old_sample/"
-
 test "a folder from the first version exports what it did, and can be fed further" {
   with_tool(() => {
-    for (name, contents) in old_sample { write_file("s/{name}", contents) }
+    write_old_sample("s")
     expect output_of("export s") == """
       trial,participant,data
       153,7,task=go-no-go response_ms=542 answer=right
@@ -274,7 +272,7 @@ test "a file from before a withdrawal can't bring its trials back" {
   with_tool(() => {
     _ = output_of("init s --size 3")
     _ = output_of("feed s --until 3 --active 1")
-    backup = read_file_bytes("s/{file}") else panic("init made it")
+    backup = bytes_of("s/{file}")
     _ = output_of("withdraw s 1")
 
     write_file("s/{file}", backup)
@@ -298,7 +296,7 @@ test "after a withdrawal fails on damage, its trials aren't exported" {
 type Harm = first_byte | first_row | last_row | cut_short | emptied | removed
 
 fn do_harm(path: Str, harm: Harm) {
-  contents = read_file_bytes(path) else panic("init made it")
+  contents = bytes_of(path)
   last = contents.find_last_where(byte => byte != 0) else panic("it isn't blank")
   match harm {
     :first_byte => invert_byte(path, 0)
@@ -320,7 +318,7 @@ test "whatever damage a withdrawal meets, nothing is exported until it has been 
       _ = output_of("feed {folder} --until 5 --active 1")
     }
 
-    whole = read_file_bytes("d/{name}") else panic("init made it")
+    whole = bytes_of("d/{name}")
     do_harm("d/{name}", harm)
     expect run_command("withdraw d 1").exit_code == 1
     power_loss()
@@ -344,14 +342,12 @@ fn make_calm_and_damaged() {
   invert_byte("d/placements.pages", 4120)
 }
 
-const stuck = "a withdrawal is stuck on damage; put that right, and run again"
-
 test "stuck withdrawals are finished in order, and nothing else changes the sample first" {
   with_tool(() => {
     make_calm_and_damaged()
     expect run_command("withdraw d 1")
       == failure("d/placements.pages is damaged: row 1 doesn't match its checksum")
-    both = failure("{stuck} participant 1's withdrawal, then participant 2's withdrawal")
+    both = stuck("participant 1's withdrawal, then participant 2's withdrawal")
     expect run_command("withdraw d 2") == both
     expect run_command("withdraw d 1").exit_code == 1
 
@@ -377,7 +373,7 @@ test "a feed that's stuck on a withdrawal goes on to the same sample" {
     make_calm_and_damaged()
     expect run_command("feed d {stuck_feed} --batch {batch}").exit_code == 1
     expect run_command("export d")
-      == failure("{stuck} the feed with participant 1's withdrawal after trial 61")
+      == stuck("the feed with participant 1's withdrawal after trial 61")
 
     invert_byte("d/placements.pages", 4120)
     expect_no_export(1)
