@@ -5,11 +5,14 @@ import server/scenarios {
   CommandResult, HostProcess, check_concurrent, power_loss, run_command, start_command, write_file,
 }
 import ./helpers {
-  before_advice, four_trials, invert_byte, log_header, names_in, output_of, report_of, send, stuck,
-  with_tool,
+  before_advice, four_trials, log_header, names_in, output_of, report_of, send, stuck, with_tool,
 }
+import ./layout { Spot, toggle }
 
 with scenarios
+
+// In each sample here, only participant 1's withdrawal reads this.
+const first_slot = Spot.row(:slots, 0)
 
 fn start_live_log() -> HostProcess {
   live = start_command("ingest d -")
@@ -30,9 +33,9 @@ fn make_four_trials(folder: Str) {
 test "a withdraw that gets stuck while a log is being resent doesn't stop that log" {
   with_tool(() => {
     make_four_trials("d")
-    invert_byte("d/sample.pages", 4100)
+    toggle("d", first_slot)
     expect send("d", "withdrawal,,1,\n").exit_code == 1
-    invert_byte("d/sample.pages", 4100)
+    toggle("d", first_slot)
 
     live = start_live_log()
     expect run_command("withdraw d 3").exit_code == 1
@@ -74,9 +77,6 @@ fn make_calm_and_d() {
   }
 }
 
-// Damages a slot that only this participant's withdrawal reads, or puts it right.
-fn toggle_slot_of(participant: Int) { invert_byte("d/sample.pages", 3972 + 128 * participant) }
-
 const long_log = "trial,13,7,b\nwithdrawal,,1,\ntrial,14,7,c\nwithdrawal,,2,\n"
   + "withdrawal,,3,\ntrial,15,8,d\ntrial,16,8,e\n"
 
@@ -115,9 +115,9 @@ test "whatever starts as a log is resent, and wherever that's killed, the advice
   with_tool(() => {
     make_calm_and_d()
     expect send("calm", long_log).exit_code == 0
-    toggle_slot_of(1)
+    toggle("d", first_slot)
     expect send("d", long_log, if is_partly_saved { "--batch 1" } else { "" }).exit_code == 1
-    toggle_slot_of(1)
+    toggle("d", first_slot)
 
     var withdrawn = Set<Int>()
     if before_start is some(intruder) { intrude(intruder, edit withdrawn) }
@@ -142,9 +142,9 @@ test "whatever starts as a log is resent, and wherever that's killed, the advice
 test "an ingest that starts while one stuck withdraw is run again doesn't get ahead of the next" {
   with_tool(() => {
     make_four_trials("d")
-    invert_byte("d/state", 10)
+    toggle("d", :state)
     for person in [1, 2] { expect run_command("withdraw d {person}").exit_code == 1 }
-    invert_byte("d/state", 10)
+    toggle("d", :state)
 
     check_concurrent(
       "withdraw d 1",
@@ -163,12 +163,12 @@ test "a resent log that gets stuck again stays ahead of a withdraw that was behi
   with_tool(() => {
     make_four_trials("d")
     if is_damaged {
-      for at in [4100, 4230] { invert_byte("d/sample.pages", at) }
+      for row in [0, 1] { toggle("d", :row(:slots, row)) }
       expect send("d", two_leave + four_arrive).exit_code == 1
       expect run_command("withdraw d 3").exit_code == 1
-      invert_byte("d/sample.pages", 4100)
+      toggle("d", first_slot)
       expect send("d", two_leave + four_arrive).exit_code == 1
-      invert_byte("d/sample.pages", 4230)
+      toggle("d", :row(:slots, 1))
 
       refusal = stuck(
         "the ingest with participant 2's withdrawal after trial 4, "
@@ -191,21 +191,23 @@ test "a resent log that gets stuck again stays ahead of a withdraw that was behi
   })
 }
 
-type Harm = slot_of(Person) | participant_row(Person) | state_file
+// What else may be damaged when a stuck command is run again.
+type MoreDamage = slot_of(Person) | participant_row(ParticipantRow) | state_file
+type ParticipantRow = Int where 0 <= it <= 6
 
 // The participants' first slots are `slots_apart` from each other.
-fn toggle(harm: Harm, slots_apart: Int = 1) {
-  match harm {
-    :slot_of(person) => invert_byte("d/sample.pages", 4100 + 128 * slots_apart * (person - 1))
-    :participant_row(person) => invert_byte("d/participants.pages", 4096 + 64 * (person - 2))
-    :state_file => invert_byte("d/state", 10)
+fn MoreDamage.spot(self, slots_apart: Int = 1) -> Spot {
+  match self {
+    :slot_of(person) => :row(:slots, slots_apart * (person - 1))
+    :participant_row(row) => :row(:participants, row)
+    :state_file => :state
   }
 }
 
 type Pace = at_once | small_batches | row_by_row
 
 // The log is sent again while there's other damage, or something else starts between tries.
-type Step = resend(Harm, Pace) | intrude(Intruder)
+type Step = resend(MoreDamage, Pace) | intrude(Intruder)
 type Steps = List<Step> where it.size <= 8
 
 fn resend(pace: Pace) {
@@ -225,19 +227,19 @@ test "whatever more damage a resent log meets, the advice gives the same sample"
   with_tool(() => {
     make_calm_and_d()
     expect send("calm", long_log).exit_code == 0
-    toggle_slot_of(1)
+    toggle("d", first_slot)
     expect send("d", long_log).exit_code == 1
-    toggle_slot_of(1)
+    toggle("d", first_slot)
 
     var withdrawn = Set<Int>()
     intrude(:withdraw(4), edit withdrawn)
     for step in steps {
       match step {
         :intrude(intruder) => intrude(intruder, edit withdrawn)
-        :resend(harm, pace) => if advice()[0].starts_with("the ingest") {
-          toggle(harm)
+        :resend(damage, pace) => if advice()[0].starts_with("the ingest") {
+          toggle("d", damage.spot())
           resend(pace)
-          toggle(harm)
+          toggle("d", damage.spot())
         }
       }
     }
@@ -258,12 +260,12 @@ test "a feed without the stuck withdrawal doesn't get past it" {
     }
 
     if is_damaged {
-      invert_byte("d/sample.pages", 7300)
+      toggle("d", :row(:slots, 25))  // participant 2's first trial
       expect run_command("feed d {options} --withdraw-every 60").exit_code == 1
       expect run_command("feed d {options} --batch {batch}")
         == stuck("the feed with participant 2's withdrawal after trial 59")
       expect output_of("status d").contains(if batch == 1 { "arrivals 59" } else { "arrivals 50" })
-      invert_byte("d/sample.pages", 7300)
+      toggle("d", :row(:slots, 25))
     }
 
     for folder in ["calm", "d"] {
@@ -287,9 +289,9 @@ fn make_stuck_feed() -> Set<Int> {
   }
 
   _ = output_of("feed calm {stuck_feed}")
-  toggle_slot_of(1)
+  toggle("d", first_slot)
   expect run_command("feed d {stuck_feed}").exit_code == 1
-  toggle_slot_of(1)
+  toggle("d", first_slot)
 
   var withdrawn = Set<Int>()
   intrude(:withdraw(8), edit withdrawn)
@@ -303,14 +305,14 @@ type Until = Int where 201 <= it <= 260
 // What may be run while a feed's withdrawal is stuck. A feed may meet damage of its own.
 type Attempt = same_feed | other_end(Until) | other_feed(Until, Active, Every?) | withdraw(Person)
 
-type Attempts = List<(Attempt, Harm?, Bool)> where it.size <= 6
+type Attempts = List<(Attempt, MoreDamage?, Bool)> where it.size <= 6
 
 test "whatever is run while a feed's withdrawal is stuck, the advice gives the same sample" (
   attempts: Attempts,
 ) {
   with_tool(() => {
     var withdrawn = make_stuck_feed()
-    for (attempt, harm, is_partly_saved) in attempts {
+    for (attempt, more_damage, is_partly_saved) in attempts {
       batch = if is_partly_saved { "--batch 10" } else { "" }
       options = match attempt {
         :same_feed => stuck_feed
@@ -325,9 +327,9 @@ test "whatever is run while a feed's withdrawal is stuck, the advice gives the s
         }
       }
 
-      if harm is some(damage) { toggle(damage, slots_apart: 25) }
+      if more_damage is some(damage) { toggle("d", damage.spot(slots_apart: 25)) }
       _ = run_command("feed d {options} {batch}")
-      if harm is some(damage) { toggle(damage, slots_apart: 25) }
+      if more_damage is some(damage) { toggle("d", damage.spot(slots_apart: 25)) }
     }
 
     expect_advice_gives_calm_sample()

@@ -3,9 +3,9 @@ import server/scenarios {
   CommandResult, check_all_or_nothing, read_file, read_file_bytes, run_command, write_file,
 }
 import ./helpers {
-  bytes_of, export_header, failure, four_trials, invert_byte, names_in, output_of, report_of, send,
-  with_tool,
+  bytes_of, export_header, failure, four_trials, names_in, output_of, report_of, send, with_tool,
 }
+import ./layout { TableFile, first_row_at, toggle }
 
 with scenarios
 
@@ -144,9 +144,14 @@ test "damage to any trial fails a limited export, whether or not it would be pic
   with_tool(() => {
     _ = output_of("init s --size 3")
     _ = output_of("feed s --until 3")
-    invert_byte("s/sample.pages", 4096 + 128 * row)
+    toggle("s", :row(:slots, row))
     expect_damaged("row {row} doesn't match its checksum")
   })
+}
+
+// Gives the sample in s all the slots of another sample.pages, and leaves its stamp.
+fn replace_slots(other: [u8]) {
+  write_file("s/sample.pages", bytes_of("s/sample.pages")[..first_row_at] + other[first_row_at..])
 }
 
 test "a limited export fails if the slots have more or fewer trials than were counted" {
@@ -159,9 +164,7 @@ test "a limited export fails if the slots have more or fewer trials than were co
     }
 
     _ = output_of("withdraw {emptied} 1")
-    own = bytes_of("s/sample.pages")
-    other = bytes_of("other/sample.pages")
-    write_file("s/sample.pages", own[..4096] + other[4096..])  // It keeps its stamp.
+    replace_slots(bytes_of("other/sample.pages"))
     expect_damaged("it doesn't have the number of trials that the state file says")
   })
 }
@@ -184,7 +187,7 @@ test "a page of slots from before a withdrawal can't bring its trial back" {
     expect send("s", later).exit_code == 0
     (right, whole) = (bytes_of("s/sample.pages"), output_of("export s"))
 
-    write_file("s/sample.pages", right[..4096] + backup[4096..8192])
+    replace_slots(backup)
     write_file("x.csv", "old")
     for options in every_kind {
       expect run_command("export s {options}")
@@ -216,16 +219,14 @@ fn rows_of(steps: [Step], edit arrivals: Int) -> Text {
 }
 
 // Puts back from a backup those of a file's first rows that are marked, and leaves its stamp.
-fn restore_rows(name: Str, backup: [u8], row_bytes: Size, is_old: [Bool]) {
-  var contents = bytes_of("s/{name}")
+fn restore_rows(file: TableFile, backup: [u8], is_old: [Bool]) {
+  var contents = bytes_of("s/{file.file_name}")
   for row in 0..is_old.size {
-    at = 4096 + row * row_bytes
-    if is_old[row] {
-      contents[at..at + row_bytes].copy_from(backup[at..at + row_bytes])
-    }
+    (from, to) = (file.row_at(row), file.row_at(row + 1))
+    if is_old[row] { contents[from..to].copy_from(backup[from..to]) }
   }
 
-  write_file("s/{name}", contents)
+  write_file("s/{file.file_name}", contents)
 }
 
 test "whichever rows come from a backup, an export fails if any trial in the slots was withdrawn" (
@@ -249,10 +250,8 @@ test "whichever rows come from a backup, an export fails if any trial in the slo
     (slots, participants) = (bytes_of("s/sample.pages"), bytes_of("s/participants.pages"))
     expect send("s", rows_of(second, edit arrivals)).exit_code == 0
 
-    restore_rows("sample.pages", slots, 128, old_slots)
-    if old_participants is some(is_old) {
-      restore_rows("participants.pages", participants, 64, is_old)
-    }
+    restore_rows(:slots, slots, old_slots)
+    if old_participants is some(is_old) { restore_rows(:participants, participants, is_old) }
 
     if withdrawn.any(person => bytes_of("s/sample.pages").contains("by {person}.")) {
       for options in every_kind {
@@ -272,7 +271,7 @@ test "an export needs the rows of those who withdrew, but not everyone else's" {
   with_tool(() => {
     _ = output_of("init s --size 3")
     expect send("s", "trial,1,1,a\ntrial,2,2,b\ntrial,3,3,c\nwithdrawal,,2,\n").exit_code == 0
-    invert_byte("s/participants.pages", 4096 + 64 * row)
+    toggle("s", :row(:participants, row))
     expect run_command("export s")
       == if row == 1 {
         failure("s/participants.pages is damaged: row 1 doesn't match its checksum")
@@ -291,9 +290,9 @@ test "a withdrawal that meets slots from a backup is stuck, and can be finished 
     backup = bytes_of("s/sample.pages")
     expect send("s", later).exit_code == 0
     right = bytes_of("s/sample.pages")
-    expect not right.contains(backup[4096..4096 + 128])
+    expect not right.contains(backup[first_row_at..TableFile.slots.row_at(1)])
 
-    write_file("s/sample.pages", right[..4096] + backup[4096..])
+    replace_slots(backup)
     problem = "it doesn't have the number of trials that the state file says"
     expect run_command("withdraw s {leaver}") == failure("s/sample.pages is damaged: {problem}")
     write_file("s/sample.pages", right)
@@ -317,7 +316,7 @@ test "whichever slots come from a backup, later events succeed or report damage"
     expect send("s", rows_of(first, edit arrivals)).exit_code == 0
     backup = bytes_of("s/sample.pages")
     expect send("s", rows_of(later, edit arrivals)).exit_code == 0
-    restore_rows("sample.pages", backup, 128, old_slots)
+    restore_rows(:slots, backup, old_slots)
 
     everyone = List.filled_by(10, person => Step.withdrawal(person))
     result = send("s", rows_of(last + everyone, edit arrivals))

@@ -52,13 +52,6 @@ pub fn write_old_sample(folder: Str) {
   for (name, contents) in old_sample { write_file("{folder}/{name}", contents) }
 }
 
-// Damages a byte, or puts it right again.
-pub fn invert_byte(path: Str, at: Int) {
-  var contents = bytes_of(path)
-  contents[at] = ~contents[at]
-  write_file(path, contents)
-}
-
 // Expects that the sample in d exports nothing, on account of this participant.
 pub fn expect_no_export(participant: Int) {
   write_file("x.csv", "old")

@@ -5,9 +5,10 @@ import server/scenarios {
   power_loss, run_command, start_command, write_file,
 }
 import ./helpers {
-  expect_no_export, failure, four_trials, invert_byte, log_header, names_in, output_of, report_of,
-  send, stuck, with_tool, write_old_sample,
+  expect_no_export, failure, four_trials, log_header, names_in, output_of, report_of, send, stuck,
+  with_tool, write_old_sample,
 }
+import ./layout { Spot, invert_byte, toggle }
 import ./made_up
 
 with scenarios
@@ -326,21 +327,21 @@ fn make_calm_and_d() {
   }
 }
 
-// Only participant 1's withdrawal meets this damage. A second call puts it right.
-fn toggle_damage() { invert_byte("d/placements.pages", 4096) }
+// Only participant 1's withdrawal reads this.
+const first_placement = Spot.row(:placements, 0)
 
 test "a log's withdrawal that meets damage is stuck, and no other log gets ahead of it" {
   batch = each(1, 1000)
   other = each("trial,6,2,f\n", "withdrawal,,2,\n", "{four_trials}withdrawal,,3,\nwithdrawal,,4,\n")
   with_tool(() => {
     make_calm_and_d()
-    toggle_damage()
+    toggle("d", first_placement)
     for _ in 0..2 {
       expect send("d", second_day, "--batch {batch}")
         == failure("d/placements.pages is damaged: row 0 doesn't match its checksum")
     }
 
-    toggle_damage()
+    toggle("d", first_placement)
     expect send("d", other) == stuck("the ingest with participant 1's withdrawal after trial 5")
     expect run_command("feed d --until 9") == failure("that folder has real trials")
     expect_no_export(1)
@@ -353,11 +354,11 @@ test "whatever else fails as a log meets damage, sending it again gives the same
   with_tool(() => {
     make_calm_and_d()
     expect send("calm", second_day).exit_code == 0
-    toggle_damage()
+    toggle("d", first_placement)
     _ = simulate(() => send("d", second_day))
 
     // The simulation may cut the power after the next command too, so that has to be this one.
-    toggle_damage()
+    toggle("d", first_placement)
     expect send("d", second_day).exit_code == 0
     expect report_of("d") == report_of("calm")
   })
@@ -386,9 +387,9 @@ test "a live log's withdrawal is stuck if the sample is too damaged to open" {
 test "a withdraw that's stuck behind a log comes after all of it, however the log pauses" {
   with_tool(() => {
     make_calm_and_d()
-    toggle_damage()
+    toggle("d", first_placement)
     expect send("d", second_day).exit_code == 1 and run_command("withdraw d 2").exit_code == 1
-    toggle_damage()
+    toggle("d", first_placement)
 
     live = start_command("ingest d -")
     for line in (log_header + second_day).lines() {
@@ -410,7 +411,7 @@ test "a withdraw that gets stuck stops a live ingest" {
     make_calm_and_d()
     live = start_command("ingest d -")
     _ = tasks.sleep(1s)
-    toggle_damage()
+    toggle("d", first_placement)
     expect run_command("withdraw d 1").exit_code == 1
     live.type_text("{log_header}trial,5,5,e\n")
     expect live.wait_for_exit(1s) == 1
@@ -421,11 +422,11 @@ test "a withdraw that gets stuck stops a live ingest" {
 test "a withdrawal that's lost to damage that a trial meets doesn't stop exports" {
   with_tool(() => {
     make_calm_and_d()
-    invert_byte("d/participants.pages", 4096 + 64)  // participant 2's row
+    toggle("d", :row(:participants, 1))  // participant 2's row
     expect send("d", second_day).exit_code == 1
     expect report_of("d") == report_of("calm")
 
-    invert_byte("d/participants.pages", 4096 + 64)
+    toggle("d", :row(:participants, 1))
     expect send("d", second_day) == send("calm", second_day)
     expect report_of("d") == report_of("calm")
   })

@@ -8,9 +8,10 @@ import server/scenarios {
   write_file,
 }
 import ./helpers {
-  bytes_of, expect_no_export, failure, invert_byte, names_in, output_of, report_of, stuck,
-  with_tool, write_old_sample,
+  bytes_of, expect_no_export, failure, names_in, output_of, report_of, stuck, with_tool,
+  write_old_sample,
 }
+import ./layout { Spot, first_row_at, invert_byte, toggle }
 import ./slots
 
 with scenarios
@@ -283,24 +284,24 @@ test "a file from before a withdrawal can't bring its trials back" {
 }
 
 test "after a withdrawal fails on damage, its trials aren't exported" {
-  (path, at) = each(("d/placements.pages", 4120), ("d/participants.pages", 4144))
+  spot: Spot = each(:row(:placements, 1), :last_placement(0))
   with_tool(() => {
     _ = output_of("init d --size 60 --seed 7")
     _ = output_of("feed d --until 50 --active 1")
-    invert_byte(path, at)
+    toggle("d", spot)
     expect run_command("withdraw d 1").exit_code == 1
     expect_no_export(1)
   })
 }
 
-type Harm = first_byte | first_row | last_row | cut_short | emptied | removed
+type FileHarm = first_byte | first_row | last_row | cut_short | emptied | removed
 
-fn do_harm(path: Str, harm: Harm) {
+fn do_harm(path: Str, harm: FileHarm) {
   contents = bytes_of(path)
   last = contents.find_last_where(byte => byte != 0) else panic("it isn't blank")
   match harm {
     :first_byte => invert_byte(path, 0)
-    :first_row => invert_byte(path, min(4096, last))
+    :first_row => invert_byte(path, min(first_row_at, last))
     :last_row => invert_byte(path, last)
     :cut_short => write_file(path, contents[..last])
     :emptied => write_file(path, [])
@@ -310,7 +311,7 @@ fn do_harm(path: Str, harm: Harm) {
 
 test "whatever damage a withdrawal meets, nothing is exported until it has been run again" {
   name = each("state", "sample.pages", "participants.pages", "placements.pages")
-  harm = each(Harm.all)
+  harm = each(FileHarm.all)
   with_tool(() => {
     // Participant 1 has every row, so their withdrawal meets any damage.
     for folder in ["calm", "d"] {
@@ -339,7 +340,7 @@ fn make_calm_and_damaged() {
     _ = output_of("feed {folder} --until 50 --active 1")
   }
 
-  invert_byte("d/placements.pages", 4120)
+  toggle("d", :row(:placements, 1))
 }
 
 test "stuck withdrawals are finished in order, and nothing else changes the sample first" {
@@ -351,7 +352,7 @@ test "stuck withdrawals are finished in order, and nothing else changes the samp
     expect run_command("withdraw d 2") == both
     expect run_command("withdraw d 1").exit_code == 1
 
-    invert_byte("d/placements.pages", 4120)
+    toggle("d", :row(:placements, 1))
     for command in ["withdraw d 2", "feed d --until 60", "export d"] {
       expect run_command(command) == both
     }
@@ -375,7 +376,7 @@ test "a feed that's stuck on a withdrawal goes on to the same sample" {
     expect run_command("export d")
       == stuck("the feed with participant 1's withdrawal after trial 61")
 
-    invert_byte("d/placements.pages", 4120)
+    toggle("d", :row(:placements, 1))
     expect_no_export(1)
     expect output_of("feed d {stuck_feed}") == output_of("feed calm {stuck_feed}")
     expect report_of("d") == report_of("calm")
@@ -386,7 +387,7 @@ test "withdraw can finish a feed's stuck withdrawal, but only once the trials be
   with_tool(() => {
     make_calm_and_damaged()
     expect run_command("feed d {stuck_feed}").exit_code == 1
-    invert_byte("d/placements.pages", 4120)
+    toggle("d", :row(:placements, 1))
     expect run_command("withdraw d 1").exit_code == 1
 
     _ = output_of("feed d --until 61 --active 1")
@@ -401,7 +402,7 @@ test "whatever fails while a stuck withdrawal is run again, its trials aren't ex
   with_tool(() => {
     make_calm_and_damaged()
     expect run_command("withdraw d 1").exit_code == 1
-    invert_byte("d/placements.pages", 4120)
+    toggle("d", :row(:placements, 1))
     _ = output_of("withdraw calm 1")
 
     _ = simulate(() => run_command("withdraw d 1"))

@@ -1,6 +1,7 @@
 import io
 import random
 import system { FakeDisk }
+import ./layout { TableFile, first_row_at }
 import ./made_up
 
 with Fs, Disk, FileInfo, FileControl = FakeDisk.new()
@@ -361,18 +362,17 @@ test "a file that's put back during a command isn't stamped as new" {
 }
 
 test "a feed whose withdrawal meets damage stops exports, and goes on to the same sample" {
-  (path, row_bytes) =
-    each(("s/sample.pages", 128), ("s/participants.pages", 64), ("s/placements.pages", 20))
+  file = each(TableFile.all)
   (seed, batch_rows, row) = (each(1..=3), each(9, default_batch_rows), each(0..12))
   events = history(seed, 70)
   create("s", 12, seed)
   _ = apply("s", events[..30])
 
-  at = 4096 + row * row_bytes
+  (path, at) = ("s/{file.file_name}", file.row_at(row))
   var contents = copy Fs.files[path]
   contents[at] = ~contents[at]
   Fs.write_file(path, contents)
-  damaged = copy contents[at..at + row_bytes]
+  damaged = copy contents[at..at + file.row_bytes]
 
   var taken = 30
   _ = open(find("s"), feed).apply(batch_rows, () => {
@@ -390,7 +390,7 @@ test "a feed whose withdrawal meets damage stops exports, and goes on to the sam
 
   // A row may have been replaced without being read, and then there's nothing to put right.
   contents = copy Fs.files[path]
-  if contents[at..at + row_bytes] == damaged[..] { contents[at] = ~contents[at] }
+  if contents[at..at + file.row_bytes] == damaged[..] { contents[at] = ~contents[at] }
   Fs.write_file(path, contents)
 
   _ = apply("s", events[30..], batch_rows)
@@ -406,7 +406,7 @@ test "an export names a withdrawal that was cut short, if it meets damage in fin
   Disk.restart(0)
 
   var contents = copy Fs.files["s/placements.pages"]
-  contents[4096] ^= 1
+  contents[first_row_at] ^= 1
   Fs.write_file("s/placements.pages", contents)
   problem = "row 0 doesn't match its checksum, so participant 7's withdrawal is stuck"
   expect sample("s") fails pages.Damaged { file: "s/placements.pages", problem }
