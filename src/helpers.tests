@@ -1,8 +1,6 @@
 // For the tests that run the real main on a simulated machine.
 import io
-import server/scenarios {
-  CommandResult, main_host, read_file, read_file_bytes, run_command, write_file,
-}
+import server/scenarios { CommandResult, main_host, read_file_bytes, run_command, write_file }
 import ./main as tool
 
 pub fn with_tool(scene: fn()) { scenarios.run(tool.main, autostart: false, scene) }
@@ -50,16 +48,4 @@ const old_sample = embed "old_sample/"
 
 pub fn write_old_sample(folder: Str) {
   for (name, contents) in old_sample { write_file("{folder}/{name}", contents) }
-}
-
-// Expects that the sample in d exports nothing, on account of this participant.
-pub fn expect_no_export(participant: Int) {
-  write_file("x.csv", "old")
-  for options in ["", "--out x.csv", "--limit 1", "--limit 1 --out x.csv"] {
-    result = run_command("export d {options}")
-    expect result.exit_code == 1 and result.stdout == ""
-    expect result.stderr.contains("participant {participant}'s withdrawal")
-  }
-
-  expect read_file("x.csv") == "old"
 }

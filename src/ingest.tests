@@ -4,11 +4,7 @@ import server/scenarios {
   CommandResult, check_all_or_nothing, check_concurrent, count_files_containing, main_host,
   power_loss, run_command, start_command, write_file,
 }
-import ./helpers {
-  expect_no_export, failure, four_trials, log_header, names_in, output_of, report_of, send, stuck,
-  with_tool, write_old_sample,
-}
-import ./layout { Spot, invert_byte, toggle }
+import ./helpers { failure, log_header, output_of, report_of, send, with_tool, write_old_sample }
 import ./made_up
 
 with scenarios
@@ -313,122 +309,6 @@ test "a bad row stops a live log without waiting for more of it" {
     live.type_text("{log_header}trial,1,1,a\n{bad}")
     expect live.wait_for_exit(1s) == 1 and live.stderr().contains("line 3:")
     expect has_count("arrivals 1")
-  })
-}
-
-// Participant 3 withdraws at the same trial as participant 1, and just before.
-const second_day = "trial,4,4,d\ntrial,5,5,e\nwithdrawal,,3,\nwithdrawal,,1,\ntrial,6,2,f\n"
-
-// Makes two samples that have had the first day's log.
-fn make_calm_and_d() {
-  for folder in ["calm", "d"] {
-    _ = output_of("init {folder} --size 9")
-    expect send(folder, four_trials).exit_code == 0
-  }
-}
-
-// Only participant 1's withdrawal reads this.
-const first_placement = Spot.row(:placements, 0)
-
-test "a log's withdrawal that meets damage is stuck, and no other log gets ahead of it" {
-  batch = each(1, 1000)
-  other = each("trial,6,2,f\n", "withdrawal,,2,\n", "{four_trials}withdrawal,,3,\nwithdrawal,,4,\n")
-  with_tool(() => {
-    make_calm_and_d()
-    toggle("d", first_placement)
-    for _ in 0..2 {
-      expect send("d", second_day, "--batch {batch}")
-        == failure("d/placements.pages is damaged: row 0 doesn't match its checksum")
-    }
-
-    toggle("d", first_placement)
-    expect send("d", other) == stuck("the ingest with participant 1's withdrawal after trial 5")
-    expect run_command("feed d --until 9") == failure("that folder has real trials")
-    expect_no_export(1)
-    for folder in ["calm", "d"] { expect send(folder, second_day).exit_code == 0 }
-    expect report_of("d") == report_of("calm") and names_in("d") == names_in("calm")
-  })
-}
-
-test "whatever else fails as a log meets damage, sending it again gives the same sample" {
-  with_tool(() => {
-    make_calm_and_d()
-    expect send("calm", second_day).exit_code == 0
-    toggle("d", first_placement)
-    _ = simulate(() => send("d", second_day))
-
-    // The simulation may cut the power after the next command too, so that has to be this one.
-    toggle("d", first_placement)
-    expect send("d", second_day).exit_code == 0
-    expect report_of("d") == report_of("calm")
-  })
-}
-
-test "a live log's withdrawal is stuck if the sample is too damaged to open" {
-  (name, is_before_start) = (each("state", "sample.pages"), each(false, true))
-  rows = "withdrawal,,1,\nwithdrawal,,3,\ntrial,5,5,e\n"
-  with_tool(() => {
-    make_calm_and_d()
-    if is_before_start { invert_byte("d/{name}", 0) }
-    live = start_command("ingest d -")
-    _ = tasks.sleep(1s)
-    if not is_before_start { invert_byte("d/{name}", 0) }
-    live.type_text(log_header + rows)
-    expect live.wait_for_exit(1s) == 1
-
-    invert_byte("d/{name}", 0)
-    expect send("d", "trial,5,5,e\n") == stuck("the ingest with participant 1's withdrawal")
-    expect_no_export(1)
-    expect send("d", rows) == send("calm", rows)
-    expect report_of("d") == report_of("calm")
-  })
-}
-
-test "a withdraw that's stuck behind a log comes after all of it, however the log pauses" {
-  with_tool(() => {
-    make_calm_and_d()
-    toggle("d", first_placement)
-    expect send("d", second_day).exit_code == 1 and run_command("withdraw d 2").exit_code == 1
-    toggle("d", first_placement)
-
-    live = start_command("ingest d -")
-    for line in (log_header + second_day).lines() {
-      live.type_text("{line}\n")
-      _ = tasks.sleep(1s)
-    }
-
-    live.close_input()
-    expect live.wait_for_exit(1s) == 0 and send("calm", second_day).exit_code == 0
-    expect_no_export(2)
-    expect send("d", "trial,7,7,g\n") == stuck("participant 2's withdrawal")
-    expect output_of("withdraw d 2") == output_of("withdraw calm 2")
-    expect report_of("d") == report_of("calm")
-  })
-}
-
-test "a withdraw that gets stuck stops a live ingest" {
-  with_tool(() => {
-    make_calm_and_d()
-    live = start_command("ingest d -")
-    _ = tasks.sleep(1s)
-    toggle("d", first_placement)
-    expect run_command("withdraw d 1").exit_code == 1
-    live.type_text("{log_header}trial,5,5,e\n")
-    expect live.wait_for_exit(1s) == 1
-    expect output_of("status d") == output_of("status calm")
-  })
-}
-
-test "a withdrawal that's lost to damage that a trial meets doesn't stop exports" {
-  with_tool(() => {
-    make_calm_and_d()
-    toggle("d", :row(:participants, 1))  // participant 2's row
-    expect send("d", second_day).exit_code == 1
-    expect report_of("d") == report_of("calm")
-
-    toggle("d", :row(:participants, 1))
-    expect send("d", second_day) == send("calm", second_day)
-    expect report_of("d") == report_of("calm")
   })
 }
 

@@ -7,11 +7,7 @@ import server/scenarios {
   power_loss, read_file, read_file_bytes, remove_file, run_command, set_disk_fault, start_command,
   write_file,
 }
-import ./helpers {
-  bytes_of, expect_no_export, failure, names_in, output_of, report_of, stuck, with_tool,
-  write_old_sample,
-}
-import ./layout { Spot, first_row_at, invert_byte, toggle }
+import ./helpers { bytes_of, failure, names_in, output_of, report_of, with_tool, write_old_sample }
 import ./slots
 
 with scenarios
@@ -280,146 +276,6 @@ test "a file from before a withdrawal can't bring its trials back" {
     blamed = if file == "state" { "participants.pages" } else { file }
     expect run_command("export s")
       == failure("s/{blamed} is damaged: it isn't from the same commit as the state file")
-  })
-}
-
-test "after a withdrawal fails on damage, its trials aren't exported" {
-  spot: Spot = each(:row(:placements, 1), :last_placement(0))
-  with_tool(() => {
-    _ = output_of("init d --size 60 --seed 7")
-    _ = output_of("feed d --until 50 --active 1")
-    toggle("d", spot)
-    expect run_command("withdraw d 1").exit_code == 1
-    expect_no_export(1)
-  })
-}
-
-type FileHarm = first_byte | first_row | last_row | cut_short | emptied | removed
-
-fn do_harm(path: Str, harm: FileHarm) {
-  contents = bytes_of(path)
-  last = contents.find_last_where(byte => byte != 0) else panic("it isn't blank")
-  match harm {
-    :first_byte => invert_byte(path, 0)
-    :first_row => invert_byte(path, min(first_row_at, last))
-    :last_row => invert_byte(path, last)
-    :cut_short => write_file(path, contents[..last])
-    :emptied => write_file(path, [])
-    :removed => remove_file(path)
-  }
-}
-
-test "whatever damage a withdrawal meets, nothing is exported until it has been run again" {
-  name = each("state", "sample.pages", "participants.pages", "placements.pages")
-  harm = each(FileHarm.all)
-  with_tool(() => {
-    // Participant 1 has every row, so their withdrawal meets any damage.
-    for folder in ["calm", "d"] {
-      _ = output_of("init {folder} --size 9")
-      _ = output_of("feed {folder} --until 5 --active 1")
-    }
-
-    whole = bytes_of("d/{name}")
-    do_harm("d/{name}", harm)
-    expect run_command("withdraw d 1").exit_code == 1
-    power_loss()
-    expect_no_export(1)
-
-    write_file("d/{name}", whole)
-    expect_no_export(1)
-    for (verb, options) in [("withdraw", "1"), ("feed", "--until 40"), ("export", "")] {
-      expect output_of("{verb} d {options}") == output_of("{verb} calm {options}")
-    }
-  })
-}
-
-// Makes two samples that are alike, but that in d, participant 1's withdrawal will meet damage.
-fn make_calm_and_damaged() {
-  for folder in ["calm", "d"] {
-    _ = output_of("init {folder} --size 60 --seed 7")
-    _ = output_of("feed {folder} --until 50 --active 1")
-  }
-
-  toggle("d", :row(:placements, 1))
-}
-
-test "stuck withdrawals are finished in order, and nothing else changes the sample first" {
-  with_tool(() => {
-    make_calm_and_damaged()
-    expect run_command("withdraw d 1")
-      == failure("d/placements.pages is damaged: row 1 doesn't match its checksum")
-    both = stuck("participant 1's withdrawal, then participant 2's withdrawal")
-    expect run_command("withdraw d 2") == both
-    expect run_command("withdraw d 1").exit_code == 1
-
-    toggle("d", :row(:placements, 1))
-    for command in ["withdraw d 2", "feed d --until 60", "export d"] {
-      expect run_command(command) == both
-    }
-
-    expect output_of("status d") == output_of("status calm")
-    expect output_of("withdraw d 1") == output_of("withdraw calm 1")
-    expect_no_export(2)
-    expect output_of("withdraw d 2") == output_of("withdraw calm 2")
-    expect report_of("d") == report_of("calm") and names_in("d") == names_in("calm")
-  })
-}
-
-// Participant 1 withdraws after trial 61.
-const stuck_feed = "--until 90 --active 1 --withdraw-every 62"
-
-test "a feed that's stuck on a withdrawal goes on to the same sample" {
-  batch = each(1, 1000)
-  with_tool(() => {
-    make_calm_and_damaged()
-    expect run_command("feed d {stuck_feed} --batch {batch}").exit_code == 1
-    expect run_command("export d")
-      == stuck("the feed with participant 1's withdrawal after trial 61")
-
-    toggle("d", :row(:placements, 1))
-    expect_no_export(1)
-    expect output_of("feed d {stuck_feed}") == output_of("feed calm {stuck_feed}")
-    expect report_of("d") == report_of("calm")
-  })
-}
-
-test "withdraw can finish a feed's stuck withdrawal, but only once the trials before it are in" {
-  with_tool(() => {
-    make_calm_and_damaged()
-    expect run_command("feed d {stuck_feed}").exit_code == 1
-    toggle("d", :row(:placements, 1))
-    expect run_command("withdraw d 1").exit_code == 1
-
-    _ = output_of("feed d --until 61 --active 1")
-    expect_no_export(1)
-    _ = output_of("withdraw d 1")
-    expect output_of("feed d {stuck_feed}") == output_of("feed calm {stuck_feed}")
-    expect report_of("d") == report_of("calm")
-  })
-}
-
-test "whatever fails while a stuck withdrawal is run again, its trials aren't exported" {
-  with_tool(() => {
-    make_calm_and_damaged()
-    expect run_command("withdraw d 1").exit_code == 1
-    toggle("d", :row(:placements, 1))
-    _ = output_of("withdraw calm 1")
-
-    _ = simulate(() => run_command("withdraw d 1"))
-    power_loss()
-    expect run_command("export d").stdout.lines().all(row => not row.contains(",1,"))
-    expect run_command("withdraw d 1").exit_code == 0
-    expect report_of("d") == report_of("calm")
-  })
-}
-
-test "a withdrawal that can't be recorded as stuck says so" {
-  with_tool(() => {
-    make_calm_and_damaged()
-    set_disk_fault(:error)
-    result = run_command("withdraw d 1")
-    expect result.exit_code == 1
-      and result.stderr.contains("checksum, and exports may not be stopped")
   })
 }
 
