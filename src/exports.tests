@@ -1,13 +1,118 @@
-// These tests run limited exports through the real main, on a simulated machine.
+// The tests of exports, whole and then limited, through the real main on a simulated machine. See
+// also fairness.tests, and backups.tests for exports that meet old rows.
+import sim
+import unix
 import server/scenarios {
-  CommandResult, check_all_or_nothing, read_file, read_file_bytes, run_command, write_file,
+  CommandResult, check_all_or_nothing, main_host, power_loss, read_file, read_file_bytes,
+  run_command, set_disk_fault, start_command, write_file,
 }
 import ./helpers {
-  bytes_of, export_header, failure, four_trials, names_in, output_of, report_of, send, with_tool,
+  Person, bytes_of, export_header, failure, names_in, output_of, report_of, send, with_tool,
 }
-import ./layout { TableFile, first_row_at, toggle }
+import ./layout { replace_slots, toggle }
 
 with scenarios
+
+test "an export can be saved, but not over the sample" {
+  with_tool(() => {
+    _ = output_of("init s --size 3")
+    expect output_of("export s") == export_header
+    _ = output_of("feed s --until 10")
+    expect output_of("export s --out a.csv") == ""
+    expect read_file("a.csv") == output_of("export s")
+    expect run_command("export s --out s/state")
+      == failure("--out can't be inside the sample's folder")
+  })
+}
+
+test "a link can't lead an export into the sample's folder, even to a new name" {
+  target: Path = each("s/state", "s/new.csv")
+  with_tool(() => {
+    _ = output_of("init s --size 3")
+    main_host().run_function(() => file_details.make_symlink(target, "latest.csv"))
+    expect run_command("export s --out latest.csv")
+      == failure("--out can't be inside the sample's folder")
+  })
+}
+
+test "an export that has no room for its copy says so, and prints nothing" {
+  with_tool(() => {
+    _ = output_of("init s --size 3")
+    _ = output_of("feed s --until 3")
+    set_disk_fault(:full)
+    expect run_command("export s") == failure(
+      "there's no room for the export's temporary copy: s/.export-copy~: the disk is full"
+    )
+  })
+}
+
+test "wherever a printed export is killed, it leaves no trial behind" {
+  (operation, loses_power) = (each(1..=60), each(false, true))
+  with_tool(() => {
+    _ = output_of("init s --size 3")
+    _ = output_of("feed s --until 3")
+    (names, whole) = (names_in("s"), output_of("export s"))
+
+    (_, killed) = sim.pause_at_file_operation(
+      operation,
+      1m,
+      () => run_command("export s"),
+      caller => sim.kill(caller),
+    )
+
+    expect killed is none or operation < 60  // So every operation has had its turn.
+    if loses_power { power_loss() }
+    expect names_in("s").all(name => names.has(name) or read_file("s/{name}") == "")
+    expect output_of("export s") == whole and names_in("s") == names
+  })
+}
+
+test "wherever a saved export is told to stop, it ends at once and leaves its file old or whole" {
+  signal: unix.SignalKind = each(:int, :term, :hup, :quit)
+  (before, operation) = (each(none, some("old")), each(1..=50))
+  with_tool(() => {
+    _ = output_of("init s --size 3")
+    _ = output_of("feed s --until 3")
+    whole = output_of("export s")
+    write_file("out/other", "")
+    if before is some(text) { write_file("out/x.csv", text) }
+
+    export = start_command("export s --out out/x.csv")
+    (exit_code, signaled) = sim.pause_at_file_operation(
+      operation,
+      1m,
+      () => export.wait_for_exit(1s),
+      _ => export.signal(signal),
+    )
+
+    expect signaled is none or operation < 50  // So every operation has had its turn.
+    expect names_in("out").all(name => name is "other" | "x.csv")
+    expect export.stderr() == ""
+    if read_file("out/x.csv") == whole {
+      expect exit_code == 0 or exit_code == Int(signal.exit_code())
+    } else {
+      expect read_file("out/x.csv") == before and exit_code == Int(signal.exit_code())
+    }
+  })
+}
+
+test "whenever its folder is renamed, an export that has opened it goes on" {
+  operation = each(2..=60)
+  with_tool(() => {
+    _ = output_of("init s --size 3")
+    _ = output_of("feed s --until 3")
+    whole = output_of("export s")
+
+    (printed, _) = sim.pause_at_file_operation(
+      operation,
+      1m,
+      () => output_of("export s"),
+      _ => main_host().run_function(() => io.rename("s", "moved")),
+    )
+
+    expect printed == whole
+  })
+}
 
 test "a limit that the sample doesn't exceed gives the whole export" {
   log = """
@@ -52,7 +157,6 @@ test "a limit that init wouldn't take as a size is a wrong command line" {
 }
 
 type Few = Int where 1 <= it <= 12
-type Person = Int where 0 <= it <= 9
 
 // Data as it's written in both a log and an export.
 table Cell  | csv: Str {
@@ -149,11 +253,6 @@ test "damage to any trial fails a limited export, whether or not it would be pic
   })
 }
 
-// Gives the sample in s all the slots of another sample.pages, and leaves its stamp.
-fn replace_slots(other: [u8]) {
-  write_file("s/sample.pages", bytes_of("s/sample.pages")[..first_row_at] + other[first_row_at..])
-}
-
 test "a limited export fails if the slots have more or fewer trials than were counted" {
   (emptied, full) = each(("s", "other"), ("other", "s"))
   with_tool(() => {
@@ -164,105 +263,8 @@ test "a limited export fails if the slots have more or fewer trials than were co
     }
 
     _ = output_of("withdraw {emptied} 1")
-    replace_slots(bytes_of("other/sample.pages"))
+    replace_slots("s", bytes_of("other/sample.pages"))
     expect_damaged("it doesn't have the number of trials that the state file says")
-  })
-}
-
-const every_kind: List<Text> = [
-  "",
-  "--limit 1",
-  "--limit 4",
-  "--out x.csv",
-  "--limit 1 --out x.csv",
-]
-
-test "a page of slots from before a withdrawal can't bring its trial back" {
-  later = each("", "trial,5,5,e\n")
-  with_tool(() => {
-    _ = output_of("init s --size 4 --seed 1")
-    expect send("s", four_trials).exit_code == 0
-    backup = bytes_of("s/sample.pages")
-    _ = output_of("withdraw s 1")
-    expect send("s", later).exit_code == 0
-    (right, whole) = (bytes_of("s/sample.pages"), output_of("export s"))
-
-    replace_slots(backup)
-    write_file("x.csv", "old")
-    for options in every_kind {
-      expect run_command("export s {options}")
-        == failure("s/sample.pages is damaged: row 0 has a trial that was withdrawn")
-    }
-
-    expect read_file("x.csv") == "old"
-    write_file("s/sample.pages", right)
-    expect output_of("export s") == whole
-  })
-}
-
-type Step = trial(Person) | withdrawal(Person)
-
-// Returns the steps as a log's rows. Each trial's data says whose it is.
-fn rows_of(steps: [Step], edit arrivals: Int) -> Text {
-  var rows = ""
-  for step in steps {
-    match step {
-      :trial(person) => {
-        arrivals += 1
-        rows.add("trial,{arrivals},{person},by {person}.\n")
-      }
-      :withdrawal(person) => rows.add("withdrawal,,{person},\n")
-    }
-  }
-
-  rows
-}
-
-// Puts back from a backup those of a file's first rows that are marked, and leaves its stamp.
-fn restore_rows(file: TableFile, backup: [u8], is_old: [Bool]) {
-  var contents = bytes_of("s/{file.file_name}")
-  for row in 0..is_old.size {
-    (from, to) = (file.row_at(row), file.row_at(row + 1))
-    if is_old[row] { contents[from..to].copy_from(backup[from..to]) }
-  }
-
-  write_file("s/{file.file_name}", contents)
-}
-
-test "whichever rows come from a backup, an export fails if any trial in the slots was withdrawn" (
-  seed: Int,
-  earlier: List<Step>,
-  later: List<Step>,
-  leaver: Person,
-  old_slots: [Bool; 4],
-  old_participants: [Bool; 10]?,
-) {
-  first = List.filled_by(10, person => Step.trial(person)) + earlier
-  second = [Step.withdrawal(leaver)] + later
-  withdrawn = List
-    .filled_by(10, person => person)
-    .filter(person => { (first + second).has(:withdrawal(person)) })
-
-  with_tool(() => {
-    _ = output_of("init s --size 4 --seed {seed}")
-    var arrivals = 0
-    expect send("s", rows_of(first, edit arrivals)).exit_code == 0
-    (slots, participants) = (bytes_of("s/sample.pages"), bytes_of("s/participants.pages"))
-    expect send("s", rows_of(second, edit arrivals)).exit_code == 0
-
-    restore_rows(:slots, slots, old_slots)
-    if old_participants is some(is_old) { restore_rows(:participants, participants, is_old) }
-
-    if withdrawn.any(person => bytes_of("s/sample.pages").contains("by {person}.")) {
-      for options in every_kind {
-        result = run_command("export s {options}")
-        expect result.exit_code == 1 and result.stdout == "" and result.stderr.contains("damaged")
-      }
-
-      expect read_file("x.csv") is none
-    } else if old_participants is none {
-      expect run_command("export s").exit_code == 0
-    }
   })
 }
 
@@ -278,48 +280,5 @@ test "an export needs the rows of those who withdrew, but not everyone else's" {
       } else {
         CommandResult { stdout: "{export_header}1,1,a\n3,3,c\n" }
       }
-  })
-}
-
-// Trial 2 takes the only slot, and then the old slot lacks a sampled trial or has an extra one.
-test "a withdrawal that meets slots from a backup is stuck, and can be finished after a repair" {
-  (later, leaver) = each(("withdrawal,,1,\ntrial,2,2,b\n", 2), ("trial,2,2,b\nwithdrawal,,2,\n", 1))
-  with_tool(() => {
-    _ = output_of("init s --size 1 --seed 2")
-    expect send("s", "trial,1,1,a\n").exit_code == 0
-    backup = bytes_of("s/sample.pages")
-    expect send("s", later).exit_code == 0
-    right = bytes_of("s/sample.pages")
-    expect not right.contains(backup[first_row_at..TableFile.slots.row_at(1)])
-
-    replace_slots(backup)
-    problem = "it doesn't have the number of trials that the state file says"
-    expect run_command("withdraw s {leaver}") == failure("s/sample.pages is damaged: {problem}")
-    write_file("s/sample.pages", right)
-    expect run_command("export s").exit_code == 1
-
-    _ = output_of("withdraw s {leaver}")
-    expect output_of("export s") == export_header
-  })
-}
-
-test "whichever slots come from a backup, later events succeed or report damage" (
-  seed: Int,
-  later: List<Step>,
-  old_slots: [Bool; 4],
-  last: List<Step>,
-) {
-  with_tool(() => {
-    _ = output_of("init s --size 4 --seed {seed}")
-    var arrivals = 0
-    first = List.filled_by(5, person => Step.trial(person)) + [Step.withdrawal(0)]
-    expect send("s", rows_of(first, edit arrivals)).exit_code == 0
-    backup = bytes_of("s/sample.pages")
-    expect send("s", rows_of(later, edit arrivals)).exit_code == 0
-    restore_rows(:slots, backup, old_slots)
-
-    everyone = List.filled_by(10, person => Step.withdrawal(person))
-    result = send("s", rows_of(last + everyone, edit arrivals))
-    expect result.exit_code == 0 or (result.exit_code == 1 and result.stderr.contains("damaged"))
   })
 }

@@ -8,6 +8,9 @@ pub fn with_tool(scene: fn()) { scenarios.run(tool.main, autostart: false, scene
 pub const log_header = "event,trial,participant,data\n"
 pub const export_header = "trial,participant,data\n"
 
+// There are few enough that generated events often name the same one.
+pub type Person = Int where 0 <= it <= 9
+
 // A log's rows, in which participants 1 to 4 have a trial each.
 pub const four_trials = "trial,1,1,a\ntrial,2,2,b\ntrial,3,3,c\ntrial,4,4,d\n"
 

@@ -41,3 +41,9 @@ pub fn invert_byte(path: Str, at: Int) {
   contents[at] = ~contents[at]
   write_file(path, contents)
 }
+
+// Gives a sample all the slots of another sample.pages, and leaves its stamp.
+pub fn replace_slots(folder: Str, other: [u8]) {
+  path = "{folder}/sample.pages"
+  write_file(path, bytes_of(path)[..first_row_at] + other[first_row_at..])
+}

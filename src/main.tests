@@ -1,13 +1,10 @@
 // These tests run the real main on a simulated machine.
-import file_details
 import sim
-import unix
 import server/scenarios {
   CommandResult, check_all_or_nothing, check_concurrent, count_files_containing, main_host,
-  power_loss, read_file, read_file_bytes, remove_file, run_command, set_disk_fault, start_command,
-  write_file,
+  power_loss, read_file, read_file_bytes, remove_file, run_command, write_file,
 }
-import ./helpers { bytes_of, failure, names_in, output_of, report_of, with_tool, write_old_sample }
+import ./helpers { failure, output_of, report_of, with_tool, write_old_sample }
 import ./slots
 
 with scenarios
@@ -165,89 +162,6 @@ test "who withdraws has no bearing on whose trial comes next" {
   })
 }
 
-test "an export can be saved, but not over the sample" {
-  with_tool(() => {
-    _ = output_of("init s --size 3")
-    expect output_of("export s") == "trial,participant,data\n"
-    _ = output_of("feed s --until 10")
-    expect output_of("export s --out a.csv") == ""
-    expect read_file("a.csv") == output_of("export s")
-    expect run_command("export s --out s/state")
-      == failure("--out can't be inside the sample's folder")
-  })
-}
-
-test "a link can't lead an export into the sample's folder, even to a new name" {
-  target: Path = each("s/state", "s/new.csv")
-  with_tool(() => {
-    _ = output_of("init s --size 3")
-    main_host().run_function(() => file_details.make_symlink(target, "latest.csv"))
-    expect run_command("export s --out latest.csv")
-      == failure("--out can't be inside the sample's folder")
-  })
-}
-
-test "an export that has no room for its copy says so, and prints nothing" {
-  with_tool(() => {
-    _ = output_of("init s --size 3")
-    _ = output_of("feed s --until 3")
-    set_disk_fault(:full)
-    expect run_command("export s") == failure(
-      "there's no room for the export's temporary copy: s/.export-copy~: the disk is full"
-    )
-  })
-}
-
-test "wherever a printed export is killed, it leaves no trial behind" {
-  (operation, loses_power) = (each(1..=60), each(false, true))
-  with_tool(() => {
-    _ = output_of("init s --size 3")
-    _ = output_of("feed s --until 3")
-    (names, whole) = (names_in("s"), output_of("export s"))
-
-    (_, killed) = sim.pause_at_file_operation(
-      operation,
-      1m,
-      () => run_command("export s"),
-      caller => sim.kill(caller),
-    )
-
-    expect killed is none or operation < 60  // So every operation has had its turn.
-    if loses_power { power_loss() }
-    expect names_in("s").all(name => names.has(name) or read_file("s/{name}") == "")
-    expect output_of("export s") == whole and names_in("s") == names
-  })
-}
-
-test "wherever a saved export is told to stop, it ends at once and leaves its file old or whole" {
-  signal: unix.SignalKind = each(:int, :term, :hup, :quit)
-  (before, operation) = (each(none, some("old")), each(1..=50))
-  with_tool(() => {
-    _ = output_of("init s --size 3")
-    _ = output_of("feed s --until 3")
-    whole = output_of("export s")
-    write_file("out/other", "")
-    if before is some(text) { write_file("out/x.csv", text) }
-
-    export = start_command("export s --out out/x.csv")
-    (exit_code, signaled) = sim.pause_at_file_operation(
-      operation,
-      1m,
-      () => export.wait_for_exit(1s),
-      _ => export.signal(signal),
-    )
-
-    expect signaled is none or operation < 50  // So every operation has had its turn.
-    expect names_in("out").all(name => name is "other" | "x.csv")
-    expect export.stderr() == ""
-    if read_file("out/x.csv") == whole {
-      expect exit_code == 0 or exit_code == Int(signal.exit_code())
-    } else {
-      expect read_file("out/x.csv") == before and exit_code == Int(signal.exit_code())
-    }
-  })
-}
-
 test "mistakes are explained" {
   with_tool(() => {
     expect run_command("feed s --until 1")
@@ -261,21 +175,6 @@ test "mistakes are explained" {
 
     write_file("s/state", "not a state")
     expect run_command("status s") == failure("s/state is damaged: it can't be decoded")
-  })
-}
-
-test "a file from before a withdrawal can't bring its trials back" {
-  file = each("state", "sample.pages", "participants.pages", "placements.pages")
-  with_tool(() => {
-    _ = output_of("init s --size 3")
-    _ = output_of("feed s --until 3 --active 1")
-    backup = bytes_of("s/{file}")
-    _ = output_of("withdraw s 1")
-
-    write_file("s/{file}", backup)
-    blamed = if file == "state" { "participants.pages" } else { file }
-    expect run_command("export s")
-      == failure("s/{blamed} is damaged: it isn't from the same commit as the state file")
   })
 }
 
@@ -379,24 +278,6 @@ test "two commands at once act as if one ran after the other" {
 
 test "of two inits at once, one is refused" {
   with_tool(() => check_concurrent("init s --size 3", "init s --size 4", reads: ["status s"]))
-}
-
-test "whenever its folder is renamed, an export that has opened it goes on" {
-  operation = each(2..=60)
-  with_tool(() => {
-    _ = output_of("init s --size 3")
-    _ = output_of("feed s --until 3")
-    whole = output_of("export s")
-
-    (printed, _) = sim.pause_at_file_operation(
-      operation,
-      1m,
-      () => output_of("export s"),
-      _ => main_host().run_function(() => io.rename("s", "moved")),
-    )
-
-    expect printed == whole
-  })
 }
 
 test "whenever two samples swap names, a command acts on one of them and leaves the other alone" {
