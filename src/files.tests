@@ -71,10 +71,10 @@ test "a torn stamp is only written again while a commit is pending" {
 }
 
 // Where a file that's put into the folder may have come from.
-type Origin = same_history | copy_of_commit_2 | other_sample
+type FileOrigin = same_history | copy_of_commit_2 | other_sample
 
 // Returns what such a folder held after each of five commits. Those of `ours` are the same history.
-fn backups_from(origin: Origin, ours: [Backup]) -> List<Backup> {
+fn backups_from(origin: FileOrigin, ours: [Backup]) -> List<Backup> {
   match origin {
     :same_history => copy ours
     :other_sample => {
@@ -89,7 +89,7 @@ fn backups_from(origin: Origin, ours: [Backup]) -> List<Backup> {
 }
 
 test "a file is only used if it has every commit of this folder that the journal doesn't" {
-  (name, origin, commit) = (each(table_names), each(Origin.all), each(1..=5))
+  (name, origin, commit) = (each(table_names), each(FileOrigin.all), each(1..=5))
   (is_torn, is_pending, is_open) = (each(false, true), each(false, true), each(false, true))
   ours = five_commits()
   var stranger = copy backups_from(origin, ours)[commit - 1]["s/{name}"]
