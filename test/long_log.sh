@@ -1,6 +1,7 @@
 #!/bin/sh
 # Ingests a log of many rounds from a file, and again through pipes, with kills and two at once.
 set -eu
+. "$(dirname "$0")/helpers.sh"
 
 awk 'BEGIN {
   print "event,trial,participant,data"
@@ -14,15 +15,9 @@ for name in calm s; do "$PROGRAM" init $name --size 20000 --seed 11; done
 "$PROGRAM" ingest calm log.csv | grep -qx 'skipped 0'
 "$PROGRAM" ingest calm - < log.csv | grep -qx 'skipped 600000'
 
-# The sample file begins with the number of its last commit.
-commits() { od -An -tu8 -N8 s/sample.pages; }
-
 for target in 5 30 90; do
   cat log.csv | "$PROGRAM" ingest s - --batch 1000 > /dev/null &
-  for _ in $(seq 3000); do
-    if [ "$(commits)" -ge $target ]; then break; fi
-    sleep 0.01
-  done
+  wait_for_commit s $target
   kill -KILL $!
   wait $! || [ $? -eq 137 ]
 done

@@ -1,6 +1,7 @@
 #!/bin/sh
 # Renames a sample's folder during a real feed, and points the feed's link at another sample.
 set -eu
+. "$(dirname "$0")/helpers.sh"
 
 plan="--until 3000000 --batch 5000"
 for name in calm fed other; do "$PROGRAM" init $name --size 20000 --seed 11; done
@@ -11,11 +12,7 @@ ln -s fed current
 "$PROGRAM" feed current $plan > fed.status &
 feed=$!
 
-# The sample file begins with the number of its last commit.
-for _ in $(seq 3000); do
-  if [ "$(od -An -tu8 -N8 fed/sample.pages)" -ge 2 ]; then break; fi
-  sleep 0.01
-done
+wait_for_commit fed 2
 ln -sfn other current
 mv fed moved
 wait $feed

@@ -1,6 +1,7 @@
 #!/bin/sh
 # Copies another log over a real file that's being ingested, by its name and as standard input.
 set -eu
+. "$(dirname "$0")/helpers.sh"
 
 log() {
   awk -v from="$1" 'BEGIN {
@@ -8,9 +9,6 @@ log() {
     for (n = from; n < from + 300000; n++) print "trial," n "," int(n / 25) ",by=" int(n / 25)
   }'
 }
-
-# The sample file begins with the number of its last commit.
-commits() { od -An -tu8 -N8 s/sample.pages; }
 
 log 1 > day1.csv
 log 300001 > day2.csv
@@ -23,10 +21,7 @@ for route in "today.csv" "- < today.csv"; do
   "$PROGRAM" init s --size 300000
   cp day1.csv today.csv
   eval "exec \"\$PROGRAM\" ingest s $route --batch 1000 2> message" &
-  for _ in $(seq 3000); do
-    if [ "$(commits)" -ge 2 ]; then break; fi
-    sleep 0.01
-  done
+  wait_for_commit s 2
 
   kill -STOP $!
   cp day2.csv today.csv

@@ -1,20 +1,15 @@
 #!/bin/sh
 # Kills a real feed once it has saved some batches, and goes on from there to the same sample.
 set -eu
+. "$(dirname "$0")/helpers.sh"
 
 options="--withdraw-every 500 --batch 1000"
 last=20000000
 
-# The sample file begins with the number of its last commit.
-commits() { od -An -tu8 -N8 killed/sample.pages; }
-
 "$PROGRAM" init killed --size 20000 --seed 11
 "$PROGRAM" feed killed --until $last $options > /dev/null &
 feed=$!
-for _ in $(seq 600); do
-  if [ "$(commits)" -ge 5 ]; then break; fi
-  sleep 0.05
-done
+wait_for_commit killed 5
 kill -KILL $feed
 wait $feed || [ $? -eq 137 ]
 
