@@ -60,7 +60,7 @@ type Clue =
   | stuck_on(ParticipantId)                      // It can't finish this withdrawal.
 
 // Whether the record counts as this command's, going by that clue.
-fn Backlog.is_own(self, record: Record, clue: Clue) -> Bool {
+inline fn Backlog.is_own(self, record: Record, clue: Clue) -> Bool {
   is_same_kind = match record.origin {
     :withdraw => @purpose is :withdraw(_)
     :feed(_, _) => @purpose is :feed(_)
@@ -133,7 +133,8 @@ fn Standing.own(self) -> Record? {
   if self is :at_front(own) { own } else { none }
 }
 
-fn Backlog.standing(self, clue: Clue) -> Standing {
+// Each trial asks this. Inlining it and `is_own` leaves just the code for the one clue.
+inline fn Backlog.standing(self, clue: Clue) -> Standing {
   for record in @records {
     if @is_own(record, clue) { return :at_front(record) }
     if not record.is_finished and not @has_passed(record) { return :held_up }
