@@ -40,6 +40,9 @@ None.
   has nothing to apply, and an ingest is refused before it waits for any input.
 - To back up or restore, copy a whole folder while no command is running. A file that's copied in during a
   command is usually refused, but one from the last commit may pass with part of the next missing.
+- A file from an older backup, another sample or a copy that went its own way is refused. But while a commit is
+  pending, one that lacks only that commit is brought up to date. So is one whose stamp is torn but has the mark of
+  the commit before, though it could be from a copy that parted just then.
 
 ### Withdrawals
 - Withdrawing twice changes nothing. A mistyped number that belongs to someone with trials isn't noticed.
@@ -55,6 +58,9 @@ None.
   ending.
 - A log that's an ordinary file is read as far as it went when ingest began. One that's cut short counts as
   changed. A change after ingest has read all of it does no harm, and isn't reported.
+- With each read of 64 KB, ingest checks that read, the 4 KB before it, and the file's first and last 4 KB. After
+  a change that misses all of those, the later rows come from the new file. `< FILE` is checked too, unless it's
+  partly read already or also open for writing.
 
 ### Feeds
 - The made-up platform may pick someone who has withdrawn already, so `withdrawals` can be fewer than
@@ -68,17 +74,20 @@ None.
 - An export is in the order of the slots. `--out` can't be inside the sample's folder.
 - An export that meets damage prints nothing, and exits with 1. That includes damage to the row of
   `participants.pages` of anyone who has withdrawn. Damage to other rows there only stops it in the rare case
-  that it has to look one up.
+  that it has to look one up. A limited export reads every slot, so it fails on the same damage.
+- An export's temporary copy is private, and goes however the export ends. A kill just as it's made can leave an
+  empty `.export-copy~`, which the next such export removes. Ctrl-C, SIGTERM, SIGHUP and SIGQUIT leave nothing
+  beside `--out`.
 
 ### Stuck withdrawals
-- A log's withdrawal is only stuck if ingest gets to it, and the rows before it are then saved. One that follows
-  a bad row or a stuck withdrawal, or is in a log that's refused, doesn't stop exports. Damage that keeps an
-  ingest from opening the sample is met by the first row that it has yet to apply or skip.
+- When a log's withdrawal gets stuck, the rows before it are saved. A withdrawal that's lost to a kill or a
+  disk error, or that its log or feed never gets to, doesn't stop exports. Damage that keeps an ingest from
+  opening the sample is met by the first row that it has yet to apply or skip.
 - Another feed or log may send what comes before a stuck withdrawal. A feed is refused at the first event that
   isn't the stuck feed's too, and only goes beyond that feed's `--until` if nothing is stuck behind. Any log that
   has the withdrawal at the same point counts as the stuck log, and goes on to its end or its first bad row.
 - A command that's run again keeps its place in the advice until it gets to its end. But once its own withdrawal
   is finished, it holds up neither the next `withdraw` nor, if nothing is stuck behind it, an export, since a
   live log may never end.
-- `init` and `status` don't wait for a stuck withdrawal. But if that was partly saved, `status` tries to finish
-  it, and fails on the damage.
+- `init` isn't refused on account of a stuck withdrawal. Nor is `status`, but it fails on the damage if that
+  withdrawal was partly saved.

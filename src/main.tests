@@ -1,5 +1,5 @@
-// The tests of `init`, `feed` and `withdraw`, and of commands that run at once. They run the real
-// main on a simulated machine.
+// The tests of the README's example, of `init`, `feed` and `withdraw`, and of commands that run at
+// once. They run the real main on a simulated machine.
 import sim
 import server/scenarios {
   CommandResult, check_all_or_nothing, check_concurrent, count_files_containing, main_host,
@@ -9,7 +9,35 @@ import ./helpers { failure, output_of, report_of, with_tool, write_old_sample }
 
 with scenarios
 
-// This also pins the random numbers, on which a sample that's already on disk depends.
+test "the README's example" {
+  log = """
+    event,trial,participant,data
+    trial,1,41,task=stroop response_ms=512
+    trial,2,42,task=stroop response_ms=478
+    trial,3,43,task=flanker response_ms=630
+    trial,4,41,task=flanker response_ms=555
+    withdrawal,,41,
+    trial,5,44,task=n-back response_ms=701
+    trial,6,42,task=n-back response_ms=664
+    trial,7,43,task=stroop response_ms=493
+
+    """
+  with_tool(() => {
+    write_file("day1.csv", log)
+    expect output_of("init trials --size 4 --seed 7") == ""
+    _ = output_of("ingest trials day1.csv")
+    _ = output_of("withdraw trials 42")
+    expect output_of("export trials") == """
+      trial,participant,data
+      5,44,task=n-back response_ms=701
+      3,43,task=flanker response_ms=630
+      7,43,task=stroop response_ms=493
+
+      """
+  })
+}
+
+// This pins the random numbers, on which a sample that's already on disk depends.
 test "two feeds and a withdrawal" {
   with_tool(() => {
     expect output_of("init trials --size 5 --seed 7") == ""

@@ -1,5 +1,4 @@
-// The steps of `open` and `apply` at which damage leaves a withdrawal stuck, and the one that frees
-// it.
+// The steps of `open` and `apply` that record a withdrawal as stuck on damage, or free it.
 //
 // Damage that a withdrawal meets itself is recorded for that withdrawal. Damage that's met in
 // opening the sample or saving the last batch is recorded for the withdrawal that the command began
