@@ -80,9 +80,9 @@ None.
   beside `--out`.
 
 ### Stuck withdrawals
-- When a log's withdrawal gets stuck, the rows before it are saved. A withdrawal that's lost to a kill or a
-  disk error, or that its log or feed never gets to, doesn't stop exports. Damage that keeps an ingest from
-  opening the sample is met by the first row that it has yet to apply or skip.
+- When a log's withdrawal gets stuck, the rows before it are saved. A withdrawal that's lost to a kill or a disk
+  error, or that its log or feed never gets to, doesn't stop exports. Damage that keeps an ingest from opening
+  the sample is met by the first row that it has yet to apply or skip.
 - Another feed or log may send what comes before a stuck withdrawal. A feed is refused at the first event that
   isn't the stuck feed's too, and only goes beyond that feed's `--until` if nothing is stuck behind. Any log that
   has the withdrawal at the same point counts as the stuck log, and goes on to its end or its first bad row.
